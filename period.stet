@@ -1,0 +1,47 @@
+// Periods on the timeline of when values apply.
+
+// The times from `start` up to, but not including, `end`. With no end, it goes on forever.
+pub type Period<Time: Key + Ordered + Copy + Owned> {
+  pub readonly start: Time,
+  pub readonly end: Time?,
+}
+  // No period is empty.
+  claim if @end is some(end) { @start < end }
+
+Period is Equal
+
+Period<Time: Key + Ordered + Copy + Owned + Shown> is Shown {
+  fn text(self) -> Text {
+    if @end is some(end) { "from {@start} until {end}" } else { "from {@start} on" }
+  }
+}
+
+// A period that covers no time is most likely two dates that were swapped, and a write over it
+// would be lost without a word.
+pub data EmptyPeriod {}
+
+EmptyPeriod is Shown {
+  fn text(self) -> Text { "a period has to end after it starts" }
+}
+
+// Returns the period that includes `start` and stops just before `end`.
+pub fn Period.between(take start: Time, take end: Time) -> Period<Time> fails EmptyPeriod {
+  claim fails == (old end <= old start)
+  claim if succeeds { result.start == old start and result.end == old end }
+
+  if end <= start { fail EmptyPeriod {} }
+  Period { start, end }
+}
+
+// Returns the period that includes `start` and every later time.
+pub fn Period.starting(take start: Time) -> Period<Time> {
+  claim result.start == old start and result.end is none
+
+  Period { start, end: none }
+}
+
+pub fn Period.covers(self, time: Time) -> Bool {
+  claim result == not (time < @start or (@end is some(end) and end <= time))
+
+  @start <= time and (@end is not some(end) or time < end)
+}
