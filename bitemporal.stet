@@ -1,8 +1,83 @@
 // A map that remembers both when each value applied and when that became known.
+//
+// Its two timelines have a type each. A `Time` says when a value applies, and a `Known` says when
+// that was recorded. Every query takes a `known_at`, and sees only the writes that were recorded
+// at or before that moment. If it's left out, the query sees every write.
 
 pub module
 
-import ./period
+import sorted { SortedMap }
+import ./history { History }
+import ./period as periods
 
-pub type Period<Time: Key + Ordered + Copy + Owned> = period.Period<Time>
-pub type EmptyPeriod = period.EmptyPeriod
+pub type Period<Time> = periods.Period<Time>
+pub type EmptyPeriod = periods.EmptyPeriod
+
+pub type Write<Value, Time, Known> = history.Write<Value, Time, Known>
+
+// A write was recorded before the map's latest one, so it would have changed what was known.
+pub data LateWrite<Known: Owned> { recorded: Known, latest: Known }
+
+LateWrite<Known: Owned + Shown> is Shown {
+  fn text(self) -> Text {
+    "a write recorded at {@recorded} can't follow one recorded at {@latest}"
+  }
+}
+
+pub type BitemporalMap<K: Key + Ordered + Copy + Owned, Value: Owned, Time: Key + Ordered + Copy + Owned, Known: Key + Ordered + Copy + Owned> {
+  histories: SortedMap<K, History<Value, Time, Known>>,
+  pub readonly latest_recorded: Known?,  // This is none until the first write.
+}
+  claim @histories.is_valid()
+  claim every key: K {
+    every write in @writes_to(key) {
+      @latest_recorded is some(latest) and write.recorded <= latest
+    }
+  }
+
+pub fn BitemporalMap.new() -> BitemporalMap<K, Value, Time, Known> {
+  BitemporalMap { histories: SortedMap.new(), latest_recorded: none }
+}
+
+// Gives `key` a value over a period. Of two writes that are recorded at the same moment, the one
+// that's made later wins.
+pub fn BitemporalMap.set(
+  edit self,
+  key: K,
+  take value: Value,
+  take period: Period<Time>,
+  recorded: Known,
+) fails LateWrite<Known> {
+  @add(key, Write { value: some(value), period, recorded })
+}
+
+// Leaves `key` with no value over a period. It's kept as a write even if there was no value there.
+pub fn BitemporalMap.withdraw(edit self, key: K, take period: Period<Time>, recorded: Known)
+    fails LateWrite<Known> {
+  @add(key, Write { value: none, period, recorded })
+}
+
+fn BitemporalMap.add(edit self, key: K, take write: Write<Value, Time, Known>)
+    fails LateWrite<Known> {
+  if @latest_recorded is some(latest) and write.recorded < latest {
+    fail LateWrite { recorded: write.recorded, latest }
+  }
+
+  @latest_recorded = write.recorded
+  @histories.get_or_insert(key, History.new()).add(write)
+}
+
+// Returns the value that `key` had at one time, as known at another. It's none if no known write
+// covers that time, or if the last that does is a withdrawal.
+pub fn BitemporalMap.get(self, key: K, at: Time, known_at: Known? = none) -> read Value? {
+  from self
+
+  (try @histories.get(key)).get(at, known_at)
+}
+
+// The claims are written in terms of these definitions, which are never compiled.
+
+// Every write to a key, oldest first.
+pub spec fn BitemporalMap.writes_to(self, key: K) -> [Write<Value, Time, Known>] {
+  if @histories.get(key) is some(found) { found.writes } else { [] }
+}

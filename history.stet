@@ -1,0 +1,47 @@
+// The writes to one key, and the searches through them.
+
+import ./period { Period }
+
+// One change to a key. A `value` of none withdraws the key's value over the period.
+pub data Write<Value: Owned, Time: Key + Ordered + Copy + Owned, Known: Key + Ordered + Copy + Owned> {
+  value: Value?,
+  period: Period<Time>,
+  recorded: Known,
+}
+
+// Whether this write had been recorded by `known_at`. None stands for the present.
+pub fn Write.is_known(self, known_at: Known?) -> Bool {
+  known_at is not some(moment) or @recorded <= moment
+}
+
+pub type History<Value: Owned, Time: Key + Ordered + Copy + Owned, Known: Key + Ordered + Copy + Owned> {
+  pub readonly writes: List<Write<Value, Time, Known>>,
+}
+  claim every later in 0..@writes.size {
+    every earlier in 0..later { @writes[earlier].recorded <= @writes[later].recorded }
+  }
+
+pub fn History.new() -> History<Value, Time, Known> { History { writes: [] } }
+
+pub fn History.add(edit self, take write: Write<Value, Time, Known>) {
+  proved require every earlier in @writes { earlier.recorded <= write.recorded }
+
+  claim identical(@writes, old @writes + [old write])
+
+  @writes.push(write)
+}
+
+// Returns how many writes were known. They're always the first ones.
+fn History.count_known(self, known_at: Known?) -> Int {
+  claim 0 <= result <= @writes.size
+  claim every at, write in @writes { write.is_known(known_at) == (at < result) }
+
+  @writes.partition_point(write => write.is_known(known_at))
+}
+
+pub fn History.get(self, at: Time, known_at: Known?) -> read Value? {
+  from self
+
+  write = try @writes[..@count_known(known_at)].last_where(each => each.period.covers(at))
+  try write.value
+}

@@ -1,0 +1,80 @@
+// Worked cases, which use the package as its users do.
+
+import bitemporal { BitemporalMap, LateWrite, Period }
+
+type Salaries = BitemporalMap<Text, Int, Int, Int>
+
+// Ann is hired in month 1. At moment 20, a raise is backdated to month 3.
+fn with_backdated_raise() -> Salaries {
+  var salaries = Salaries.new()
+  salaries.set("ann", 5000, Period.starting(1), recorded: 10)
+  salaries.set("ann", 5500, Period.starting(3), recorded: 20)
+  salaries
+}
+
+test "a backdated raise shows only from the moment it was recorded" {
+  salaries = with_backdated_raise()
+  expect salaries.get("ann", at: 4, known_at: 9) is none
+  expect salaries.get("ann", at: 4, known_at: each(10, 19)) == 5000
+  expect salaries.get("ann", at: 4, known_at: 20) == 5500
+  expect salaries.get("ann", at: 4) == 5500
+  expect salaries.get("ann", at: 2) == 5000
+  expect salaries.get("ann", at: 0) is none
+  expect salaries.get("bob", at: 4) is none
+}
+
+test "a withdrawal hides older values over just its own period" {
+  var salaries = with_backdated_raise()
+  salaries.withdraw("ann", Period.between(2, 4), recorded: 30)
+  expect [1, 2, 3, 4].map(at => salaries.get("ann", at) else -1) == [5000, -1, -1, 5500]
+  expect salaries.get("ann", at: 3, known_at: 29) == 5500
+}
+
+test "a late write is refused, even to another key" {
+  var salaries = with_backdated_raise()
+  key = each("ann", "bob")
+  expect salaries.set(key, 1, Period.starting(0), recorded: 19) fails LateWrite {
+    recorded: 19,
+    latest: 20,
+  }
+
+  expect salaries.withdraw(key, Period.starting(0), recorded: 19) fails LateWrite { .. }
+  expect salaries.get(key, at: 0) is none and salaries.get("ann", at: 4) == 5500
+  expect salaries.latest_recorded == 20
+}
+
+test "a refusal names both moments" {
+  refusal = LateWrite { recorded: 19, latest: 20 }
+  expect "{refusal}" == "a write recorded at 19 can't follow one recorded at 20"
+}
+
+test "of two writes at one moment, the second wins" {
+  var salaries = with_backdated_raise()
+  salaries.set("ann", 5600, Period.between(4, 5), recorded: 20)
+  expect [3, 4, 5].map(at => salaries.get("ann", at, known_at: 20) else -1) == [5500, 5600, 5500]
+}
+
+test "times can be at the very ends of their type" {
+  (first, last) = (Int.min_value(), Int.max_value())
+  var salaries = Salaries.new()
+  salaries.set("ann", 1, Period.between(first, last), recorded: first)
+  salaries.set("ann", 2, Period.starting(last), recorded: last)
+  expect salaries.get("ann", at: first, known_at: first) == 1
+  expect salaries.get("ann", at: last, known_at: last - 1) is none
+  expect salaries.get("ann", at: last, known_at: last) == 2
+}
+
+unique type Deed { number: Int }
+
+test "a value needn't be copyable or comparable, and times needn't be numbers" {
+  var deeds = BitemporalMap<(Int, Int), Deed, Text, (Int, Text)>.new()
+  deeds.set((4, 2), Deed { number: 7 }, Period.between("1990", "2001"), recorded: (1, "a"))
+  expect deeds.get((4, 2), at: "1995-06", known_at: (1, "b"))?.number == 7
+  expect deeds.get((4, 2), at: "1995-06", known_at: (0, "z")) is none
+}
+
+test "a value of none isn't a withdrawal" {
+  var readings = BitemporalMap<Int, F64?, Int, Int>.new()
+  readings.set(1, none, Period.starting(0), recorded: 0)
+  expect readings.get(1, at: 0) is some(reading) and reading is none
+}
