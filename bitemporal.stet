@@ -7,7 +7,7 @@
 pub module
 
 import sorted { SortedMap }
-import ./history { History }
+import ./history { History, scan }
 import ./period as periods
 
 pub type Period<Time> = periods.Period<Time>
@@ -36,6 +36,9 @@ pub type BitemporalMap<K: Key + Ordered + Copy + Owned, Value: Owned, Time: Key 
   }
 
 pub fn BitemporalMap.new() -> BitemporalMap<K, Value, Time, Known> {
+  claim result.latest_recorded is none
+  claim every key: K { result.writes_to(key).size == 0 }
+
   BitemporalMap { histories: SortedMap.new(), latest_recorded: none }
 }
 
@@ -48,12 +51,28 @@ pub fn BitemporalMap.set(
   take period: Period<Time>,
   recorded: Known,
 ) fails LateWrite<Known> {
+  claim fails == (old self).is_late(recorded)
+  claim if fails {
+    identical(self, old self)
+  } else {
+    @latest_recorded == recorded
+      and @has_added(old self, key, Write { value: some(old value), period: old period, recorded })
+  }
+
   @add(key, Write { value: some(value), period, recorded })
 }
 
 // Leaves `key` with no value over a period. It's kept as a write even if there was no value there.
 pub fn BitemporalMap.withdraw(edit self, key: K, take period: Period<Time>, recorded: Known)
     fails LateWrite<Known> {
+  claim fails == (old self).is_late(recorded)
+  claim if fails {
+    identical(self, old self)
+  } else {
+    @latest_recorded == recorded
+      and @has_added(old self, key, Write { value: none, period: old period, recorded })
+  }
+
   @add(key, Write { value: none, period, recorded })
 }
 
@@ -72,6 +91,8 @@ fn BitemporalMap.add(edit self, key: K, take write: Write<Value, Time, Known>)
 pub fn BitemporalMap.get(self, key: K, at: Time, known_at: Known? = none) -> read Value? {
   from self
 
+  claim identical(result, @answer(key, at, known_at))
+
   (try @histories.get(key)).get(at, known_at)
 }
 
@@ -80,4 +101,24 @@ pub fn BitemporalMap.get(self, key: K, at: Time, known_at: Known? = none) -> rea
 // Every write to a key, oldest first.
 pub spec fn BitemporalMap.writes_to(self, key: K) -> [Write<Value, Time, Known>] {
   if @histories.get(key) is some(found) { found.writes } else { [] }
+}
+
+pub spec fn BitemporalMap.is_late(self, recorded: Known) -> Bool {
+  @latest_recorded is some(latest) and recorded < latest
+}
+
+// Whether this map has all the writes of `before`, and just one more.
+pub spec fn BitemporalMap.has_added(
+  self,
+  before: BitemporalMap<K, Value, Time, Known>,
+  key: K,
+  write: Write<Value, Time, Known>,
+) -> Bool {
+  identical(@writes_to(key), before.writes_to(key) + [write]) and every other: K {
+    other == key or identical(@writes_to(other), before.writes_to(other))
+  }
+}
+
+pub spec fn BitemporalMap.answer(self, key: K, at: Time, known_at: Known?) -> Value? {
+  scan(@writes_to(key), at, known_at)
 }

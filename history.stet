@@ -11,6 +11,8 @@ pub data Write<Value: Owned, Time: Key + Ordered + Copy + Owned, Known: Key + Or
 
 // Whether this write had been recorded by `known_at`. None stands for the present.
 pub fn Write.is_known(self, known_at: Known?) -> Bool {
+  claim result == not (known_at is some(moment) and moment < @recorded)
+
   known_at is not some(moment) or @recorded <= moment
 }
 
@@ -42,6 +44,18 @@ fn History.count_known(self, known_at: Known?) -> Int {
 pub fn History.get(self, at: Time, known_at: Known?) -> read Value? {
   from self
 
+  claim identical(result, scan(@writes, at, known_at))
+
   write = try @writes[..@count_known(known_at)].last_where(each => each.period.covers(at))
   try write.value
+}
+
+// The rule for every answer: scan the writes, and take the last known one that covers the time.
+pub spec fn scan<Value: Owned, Time: Key + Ordered + Copy + Owned, Known: Key + Ordered + Copy + Owned>(
+  writes: [Write<Value, Time, Known>],
+  at: Time,
+  known_at: Known?,
+) -> Value? {
+  last = try writes.find_last_where(write => write.is_known(known_at) and write.period.covers(at))
+  writes[last].value
 }
