@@ -14,6 +14,7 @@ pub type Period<Time> = periods.Period<Time>
 pub type EmptyPeriod = periods.EmptyPeriod
 
 pub type Write<Value, Time, Known> = history.Write<Value, Time, Known>
+pub type Segment<Value, Time, Known> = history.Segment<Value, Time, Known>
 
 // A write was recorded before the map's latest one, so it would have changed what was known.
 pub data LateWrite<Known: Owned> { recorded: Known, latest: Known }
@@ -94,6 +95,18 @@ pub fn BitemporalMap.get(self, key: K, at: Time, known_at: Known? = none) -> rea
   claim identical(result, @answer(key, at, known_at))
 
   (try @histories.get(key)).get(at, known_at)
+}
+
+// Returns the values that `key` had over all time, in order of time. Times with no value are left
+// out. Each segment comes from one write, so two neighbors may have equal values.
+pub fn BitemporalMap.timeline(
+  self,
+  key: K,
+  known_at: Known? = none,
+) -> List<Segment<Value, Time, Known>> {
+  from self
+
+  (@histories.get(key) else return []).timeline(known_at)
 }
 
 // The claims are written in terms of these definitions, which are never compiled.

@@ -1,6 +1,7 @@
 // The writes to one key, and the searches through them.
 
-import ./period { Period }
+import ./period as periods { Period }
+import ./steps { Step }
 
 // One change to a key. A `value` of none withdraws the key's value over the period.
 pub data Write<Value: Owned, Time: Key + Ordered + Copy + Owned, Known: Key + Ordered + Copy + Owned> {
@@ -14,6 +15,14 @@ pub fn Write.is_known(self, known_at: Known?) -> Bool {
   claim result == not (known_at is some(moment) and moment < @recorded)
 
   known_at is not some(moment) or @recorded <= moment
+}
+
+// A stretch of a timeline over which one write's value held. `period` is what later writes left of
+// that write's own period.
+pub data Segment<Value: Owned, Time: Key + Ordered + Copy + Owned, Known: Key + Ordered + Copy + Owned> {
+  value: read Value,
+  period: Period<Time>,
+  recorded: Known,
 }
 
 pub type History<Value: Owned, Time: Key + Ordered + Copy + Owned, Known: Key + Ordered + Copy + Owned> {
@@ -48,6 +57,31 @@ pub fn History.get(self, at: Time, known_at: Known?) -> read Value? {
 
   write = try @writes[..@count_known(known_at)].last_where(each => each.period.covers(at))
   try write.value
+}
+
+// Returns the steps of the first `count` writes.
+fn History.flatten(self, count: Int) -> List<Step<Time>> {
+  var flat = List<Step<Time>>()
+  for position in reverse 0..count {
+    flat = steps.overlay(steps.of_period(@writes[position].period, position), flat)
+  }
+
+  flat
+}
+
+pub fn History.timeline(self, known_at: Known?) -> List<Segment<Value, Time, Known>> {
+  from self
+
+  flat = @flatten(@count_known(known_at))
+  var segments = List<Segment<Value, Time, Known>>()
+  for at, step in flat {
+    write = @writes[step.winner else continue]
+    value = write.value else continue
+    period = periods.of_bounds(step.start, flat.get(at + 1)?.start)
+    segments.push(Segment { value, period, recorded: write.recorded })
+  }
+
+  segments
 }
 
 // The rule for every answer: scan the writes, and take the last known one that covers the time.

@@ -40,6 +40,16 @@ pub fn Period.starting(take start: Time) -> Period<Time> {
   Period { start, end: none }
 }
 
+// For this package's own use, where the bounds are known to be in order.
+pub fn of_bounds<Time: Key + Ordered + Copy + Owned>(
+  take start: Time,
+  take end: Time?,
+) -> Period<Time> {
+  require end is not some(bound) or start < bound
+
+  Period { start, end }
+}
+
 pub fn Period.covers(self, time: Time) -> Bool {
   claim result == not (time < @start or (@end is some(end) and end <= time))
 

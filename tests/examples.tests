@@ -30,6 +30,25 @@ test "a withdrawal hides older values over just its own period" {
   expect salaries.get("ann", at: 3, known_at: 29) == 5500
 }
 
+fn story(salaries: Salaries, known_at: Int?) -> List<Text> {
+  salaries.timeline("ann", known_at).map(segment => "{segment.value} {segment.period}")
+}
+
+test "a timeline shows what's left of each write" {
+  var salaries = with_backdated_raise()
+  salaries.withdraw("ann", Period.between(5, 7), recorded: 30)
+  expect story(salaries, 9).is_empty() and salaries.timeline("bob").is_empty()
+  expect story(salaries, 10) == ["5000 from 1 on"]
+  expect story(salaries, 20) == ["5000 from 1 until 3", "5500 from 3 on"]
+  expect story(salaries, none) == ["5000 from 1 until 3", "5500 from 3 until 5", "5500 from 7 on"]
+}
+
+test "a timeline keeps equal values from different writes apart" {
+  var salaries = with_backdated_raise()
+  salaries.set("ann", 5500, Period.starting(6), recorded: 30)
+  expect salaries.timeline("ann").map(segment => segment.recorded) == [10, 20, 30]
+}
+
 test "a late write is refused, even to another key" {
   var salaries = with_backdated_raise()
   key = each("ann", "bob")

@@ -15,6 +15,22 @@ fn Model.known(self, key: Int, known_at: Int?) -> List<Row> {
 
 fn Row.covers(self, at: Int) -> Bool { @start <= at < (@end else Int.max_value()) }
 
+// Builds a timeline one tick at a time. No bound is past `horizon`, so what holds there goes on.
+fn plain_timeline(known: [Row], horizon: Int) -> List<Row> {
+  var segments = List<Row>(), previous: Int? = none
+  for at in 0..=horizon {
+    winner = known.find_last_where(row => row.covers(at))
+    if winner == previous { continue }
+    previous = winner
+    if edit segments.last() is some(last) and last.end is none { last.end = at }
+    if winner is some(position) and known[position].value is not none {
+      segments.push(Row { ..known[position], start: at, end: none })
+    }
+  }
+
+  segments
+}
+
 // Makes the same write in both, and expects the map to refuse it just when it's late.
 fn write(edit map: Numbers, edit model: Model, row: Row) {
   if model.rows.last() is some(last) and row.recorded < last.recorded {
@@ -44,6 +60,13 @@ fn compare(map: Numbers, model: Model, key: Int, known_at: Int?, horizon: Int) {
     value = if covering.last() is some(last) { last.value } else { none }
     expect map.get(key, at, known_at) == value
   }
+
+  timeline = map.timeline(key, known_at).map(segment => {
+    Period { start, end } = segment.period
+    Row { key, value: some(segment.value), start, end, recorded: segment.recorded }
+  })
+
+  expect timeline == plain_timeline(known, horizon)
 }
 
 // With so few keys and times, writes often overlap, touch and tie.
@@ -81,7 +104,7 @@ test "a long history agrees with a scan" {
   horizon = 300
   var map = Numbers.new(), model = Model {}, rng = random.new(u64(longest)), now = 0
   for number in 0..1400 {
-    start = rng.below(horizon)
+    start = rng.below(horizon - longest)
     end: Int? = if rng.below(400) == 0 { none } else { start + 1 + rng.below(longest) }
     value: Int? = if rng.below(6) == 0 { none } else { number }
     now += rng.below(3)

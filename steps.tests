@@ -1,0 +1,15 @@
+fn span(start: Int, end: Int, position: Size) -> List<Step<Int>> {
+  of_period(Period.between(start, end), position)
+}
+
+// Lists each step's start and winner, with -1 for none.
+fn pairs(steps: [Step<Int>]) -> List<(Int, Int)> {
+  steps.map(step => (step.start, step.winner else -1))
+}
+
+expect pairs(overlay(span(0, 9, 0), span(3, 5, 1))) == [(0, 0), (3, 1), (5, 0), (9, -1)]
+expect pairs(overlay(span(3, 5, 0), span(0, 9, 1))) == [(0, 1), (9, -1)]
+expect pairs(overlay(span(3, 5, 0), span(3, 5, 1))) == [(3, 1), (5, -1)]
+expect pairs(overlay(span(0, 3, 0), span(3, 5, 1))) == [(0, 0), (3, 1), (5, -1)]
+expect pairs(overlay(span(4, 5, 0), span(0, 3, 1))) == [(0, 1), (3, -1), (4, 0), (5, -1)]
+expect pairs(overlay(of_period(Period.starting(0), 0), span(3, 5, 1))) == [(0, 0), (3, 1), (5, 0)]
