@@ -109,6 +109,26 @@ pub fn BitemporalMap.timeline(
   (@histories.get(key) else return []).timeline(known_at)
 }
 
+// Returns the audit trail behind what `get` answers: each known write that covers the time, oldest
+// first. The last one gives the answer, and the others are what it replaced.
+pub fn BitemporalMap.corrections(
+  self,
+  key: K,
+  at: Time,
+  known_at: Known? = none,
+) -> List<read Write<Value, Time, Known>> {
+  from self
+
+  (@histories.get(key) else return []).corrections(at, known_at)
+}
+
+// Returns every known write to `key`, whatever its period, oldest first.
+pub fn BitemporalMap.writes(self, key: K, known_at: Known? = none) -> [Write<Value, Time, Known>] {
+  from self
+
+  (@histories.get(key) else return []).known(known_at)
+}
+
 // The claims are written in terms of these definitions, which are never compiled.
 
 // Every write to a key, oldest first.

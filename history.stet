@@ -50,13 +50,40 @@ fn History.count_known(self, known_at: Known?) -> Int {
   @writes.partition_point(write => write.is_known(known_at))
 }
 
+pub fn History.known(self, known_at: Known?) -> [Write<Value, Time, Known>] {
+  from self
+
+  @writes[..@count_known(known_at)]
+}
+
+// Returns the position of the last write that covers `at`, among the first `count`.
+fn History.find_winner(self, count: Int, at: Time) -> Int? {
+  @writes[..count].find_last_where(write => write.period.covers(at))
+}
+
 pub fn History.get(self, at: Time, known_at: Known?) -> read Value? {
   from self
 
   claim identical(result, scan(@writes, at, known_at))
 
-  write = try @writes[..@count_known(known_at)].last_where(each => each.period.covers(at))
-  try write.value
+  try @writes[try @find_winner(@count_known(known_at), at)].value
+}
+
+pub fn History.corrections(
+  self,
+  at: Time,
+  known_at: Known?,
+) -> List<read Write<Value, Time, Known>> {
+  from self
+
+  var trail = List<read Write<Value, Time, Known>>(), count = @count_known(known_at)
+  while @find_winner(count, at) is some(position) {
+    trail.push(@writes[position])
+    count = position
+  }
+
+  trail.reverse()
+  trail
 }
 
 // Returns the steps of the first `count` writes.

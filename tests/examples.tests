@@ -49,6 +49,18 @@ test "a timeline keeps equal values from different writes apart" {
   expect salaries.timeline("ann").map(segment => segment.recorded) == [10, 20, 30]
 }
 
+test "an audit trail has the writes that cover the time, withdrawals included" {
+  var salaries = with_backdated_raise()
+  salaries.set("ann", 6000, Period.starting(9), recorded: 30)
+  salaries.withdraw("ann", Period.between(4, 5), recorded: 40)
+  trail = salaries.corrections("ann", at: 4)
+  expect trail.map(write => (write.recorded, write.value else -1))
+    == [(10, 5000), (20, 5500), (40, -1)]
+  expect salaries.corrections("ann", at: 4, known_at: 39).size == 2
+  expect salaries.corrections("ann", at: 0).is_empty()
+  expect salaries.writes("ann", known_at: 39).map(write => write.recorded) == [10, 20, 30]
+}
+
 test "a late write is refused, even to another key" {
   var salaries = with_backdated_raise()
   key = each("ann", "bob")

@@ -1,6 +1,6 @@
 // Compares the package with one plain list of writes, which each query scans from the start.
 
-import bitemporal { BitemporalMap, LateWrite, Period }
+import bitemporal { BitemporalMap, LateWrite, Period, Write }
 import random
 
 type Numbers = BitemporalMap<Int, Int, Int, Int>
@@ -52,13 +52,25 @@ fn send(edit map: Numbers, row: Row) {
   }
 }
 
+fn row_of(key: Int, made: Write<Int, Int, Int>) -> Row {
+  Row {
+    key,
+    value: made.value,
+    start: made.period.start,
+    end: made.period.end,
+    recorded: made.recorded,
+  }
+}
+
 // Tries every query at each time from just before 0 to `horizon`.
 fn compare(map: Numbers, model: Model, key: Int, known_at: Int?, horizon: Int) {
   known = model.known(key, known_at)
+  expect map.writes(key, known_at).map(made => row_of(key, made)) == known
   for at in -1..=horizon {
     covering = known.filter(row => row.covers(at))
     value = if covering.last() is some(last) { last.value } else { none }
     expect map.get(key, at, known_at) == value
+    expect map.corrections(key, at, known_at).map(made => row_of(key, made)) == covering
   }
 
   timeline = map.timeline(key, known_at).map(segment => {
