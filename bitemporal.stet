@@ -97,6 +97,28 @@ pub fn BitemporalMap.get(self, key: K, at: Time, known_at: Known? = none) -> rea
   (try @histories.get(key)).get(at, known_at)
 }
 
+// Returns each key that had a value at one time, as known at another, in order of key.
+pub fn BitemporalMap.snapshot(self, at: Time, known_at: Known? = none) -> List<(K, read Value)> {
+  from self
+
+  var entries = List<(K, read Value)>()
+  for entry in @histories.iter() {
+    if entry.value.get(at, known_at) is some(value) { entries.push((entry.key, value)) }
+  }
+
+  entries
+}
+
+// Returns the keys that any known write names, in order, even those that have been withdrawn.
+pub fn BitemporalMap.keys(self, known_at: Known? = none) -> List<K> {
+  var keys = List<K>()
+  for entry in @histories.iter() {
+    if not entry.value.known(known_at).is_empty() { keys.push(entry.key) }
+  }
+
+  keys
+}
+
 // Returns the values that `key` had over all time, in order of time. Times with no value are left
 // out. Each segment comes from one write, so two neighbors may have equal values.
 pub fn BitemporalMap.timeline(

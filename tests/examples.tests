@@ -61,6 +61,16 @@ test "an audit trail has the writes that cover the time, withdrawals included" {
   expect salaries.writes("ann", known_at: 39).map(write => write.recorded) == [10, 20, 30]
 }
 
+test "a snapshot is in order of key, and gives no hint of keys that came later" {
+  var salaries = with_backdated_raise()
+  salaries.set("abe", 4000, Period.starting(1), recorded: 30)
+  salaries.withdraw("ann", Period.starting(0), recorded: 40)
+  expect "{salaries.snapshot(at: 4, known_at: 30)}" == `[("abe", 4000), ("ann", 5500)]`
+  expect "{salaries.snapshot(at: 4)}" == `[("abe", 4000)]`
+  expect salaries.keys(known_at: 29) == ["ann"]
+  expect salaries.keys() == ["abe", "ann"]
+}
+
 test "a late write is refused, even to another key" {
   var salaries = with_backdated_raise()
   key = each("ann", "bob")
@@ -71,7 +81,7 @@ test "a late write is refused, even to another key" {
 
   expect salaries.withdraw(key, Period.starting(0), recorded: 19) fails LateWrite { .. }
   expect salaries.get(key, at: 0) is none and salaries.get("ann", at: 4) == 5500
-  expect salaries.latest_recorded == 20
+  expect salaries.latest_recorded == 20 and salaries.keys() == ["ann"]
 }
 
 test "a refusal names both moments" {

@@ -81,6 +81,20 @@ fn compare(map: Numbers, model: Model, key: Int, known_at: Int?, horizon: Int) {
   expect timeline == plain_timeline(known, horizon)
 }
 
+fn compare_all_keys(map: Numbers, model: Model, known_at: Int?) {
+  keys = [0, 1, 2]
+  for key in keys { compare(map, model, key, known_at, 10) }
+  expect map.keys(known_at) == keys.filter(key => not model.known(key, known_at).is_empty())
+  for at in -1..=10 {
+    held = keys.filter_map(key => {
+      last = try model.known(key, known_at).filter(row => row.covers(at)).last()
+      (key, try last.value)
+    })
+
+    expect map.snapshot(at, known_at).map(((key, value)) => (key, Int(value))) == held
+  }
+}
+
 // With so few keys and times, writes often overlap, touch and tie.
 type Small = Int where 0 <= it <= 5
 type Length = Int where 1 <= it <= 4
@@ -102,11 +116,9 @@ test "every query agrees with a scan, at every moment" (steps: List<Step>) {
     })
   }
 
-  for key in 0..=2 {
-    compare(map, model, key, none, 10)
-    for row in model.rows {
-      for known_at in [row.recorded - 1, row.recorded] { compare(map, model, key, known_at, 10) }
-    }
+  compare_all_keys(map, model, none)
+  for row in model.rows {
+    for known_at in [row.recorded - 1, row.recorded] { compare_all_keys(map, model, known_at) }
   }
 }
 
