@@ -16,6 +16,13 @@ pub type EmptyPeriod = periods.EmptyPeriod
 pub type Write<Value, Time, Known> = history.Write<Value, Time, Known>
 pub type Segment<Value, Time, Known> = history.Segment<Value, Time, Known>
 
+// One write of a batch. A `value` of none withdraws the key's value over the period.
+pub data Change<K: Owned, Value: Owned, Time: Key + Ordered + Copy + Owned> {
+  key: K,
+  value: Value?,
+  period: Period<Time>,
+}
+
 // A write was recorded before the map's latest one, so it would have changed what was known.
 pub data LateWrite<Known: Owned> { recorded: Known, latest: Known }
 
@@ -60,6 +67,7 @@ pub fn BitemporalMap.set(
       and @has_added(old self, key, Write { value: some(old value), period: old period, recorded })
   }
 
+  @refuse_if_late(recorded)
   @add(key, Write { value: some(value), period, recorded })
 }
 
@@ -74,14 +82,55 @@ pub fn BitemporalMap.withdraw(edit self, key: K, take period: Period<Time>, reco
       and @has_added(old self, key, Write { value: none, period: old period, recorded })
   }
 
+  @refuse_if_late(recorded)
   @add(key, Write { value: none, period, recorded })
 }
 
-fn BitemporalMap.add(edit self, key: K, take write: Write<Value, Time, Known>)
-    fails LateWrite<Known> {
-  if @latest_recorded is some(latest) and write.recorded < latest {
-    fail LateWrite { recorded: write.recorded, latest }
+// Makes several writes that were recorded at one moment, in order. It makes all of them or none.
+pub fn BitemporalMap.write_all(
+  edit self,
+  take changes: List<Change<K, Value, Time>>,
+  recorded: Known,
+) fails LateWrite<Known> {
+  claim fails == (old self).is_late(recorded)
+  claim if fails or (old changes).size == 0 {
+    identical(self, old self)
+  } else {
+    @latest_recorded == recorded
   }
+
+  claim if succeeds {
+    every key: K {
+      identical(
+        @writes_to(key),
+        (old self).writes_to(key) + writes_among(old changes, key, recorded),
+      )
+    }
+  }
+
+  @refuse_if_late(recorded)
+  for done, change in take changes {
+    invariant if done == 0 { identical(self, old self) } else { @latest_recorded == recorded }
+    invariant every key: K {
+      identical(
+        @writes_to(key),
+        (old self).writes_to(key) + writes_among((old changes)[..done], key, recorded),
+      )
+    }
+
+    Change { key, value, period } = take change
+    @add(key, Write { value, period, recorded })
+  }
+}
+
+fn BitemporalMap.refuse_if_late(self, recorded: Known) fails LateWrite<Known> {
+  if @latest_recorded is some(latest) and recorded < latest { fail LateWrite { recorded, latest } }
+}
+
+fn BitemporalMap.add(edit self, key: K, take write: Write<Value, Time, Known>) {
+  proved require not @is_late(write.recorded)
+
+  claim @latest_recorded == old write.recorded and @has_added(old self, key, old write)
 
   @latest_recorded = write.recorded
   @histories.get_or_insert(key, History.new()).add(write)
@@ -176,4 +225,19 @@ pub spec fn BitemporalMap.has_added(
 
 pub spec fn BitemporalMap.answer(self, key: K, at: Time, known_at: Known?) -> Value? {
   scan(@writes_to(key), at, known_at)
+}
+
+// The writes that a batch makes to one key, in order.
+pub spec fn writes_among<K: Key + Owned, Value: Owned, Time: Key + Ordered + Copy + Owned, Known: Key + Ordered + Copy + Owned>(
+  changes: [Change<K, Value, Time>],
+  key: K,
+  recorded: Known,
+) -> [Write<Value, Time, Known>] {
+  last = changes.last() else return []
+  before = writes_among(changes[..changes.size - 1], key, recorded)
+  if last.key == key {
+    before + [Write { value: last.value, period: last.period, recorded }]
+  } else {
+    before
+  }
 }

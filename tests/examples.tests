@@ -1,6 +1,6 @@
 // Worked cases, which use the package as its users do.
 
-import bitemporal { BitemporalMap, LateWrite, Period }
+import bitemporal { BitemporalMap, Change, LateWrite, Period }
 
 type Salaries = BitemporalMap<Text, Int, Int, Int>
 
@@ -93,6 +93,34 @@ test "of two writes at one moment, the second wins" {
   var salaries = with_backdated_raise()
   salaries.set("ann", 5600, Period.between(4, 5), recorded: 20)
   expect [3, 4, 5].map(at => salaries.get("ann", at, known_at: 20) else -1) == [5500, 5600, 5500]
+}
+
+fn reshuffle() -> List<Change<Text, Int, Int>> {
+  [
+    Change { key: "bob", value: 4000, period: Period.starting(1) },
+    Change { key: "ann", value: none, period: Period.starting(6) },
+    Change { key: "bob", value: 4200, period: Period.starting(6) },
+  ]
+}
+
+test "a batch becomes known all at once, and its later changes win" {
+  var salaries = with_backdated_raise()
+  salaries.write_all(reshuffle(), recorded: 30)
+  expect "{salaries.snapshot(at: 6, known_at: 29)}" == `[("ann", 5500)]`
+  expect "{salaries.snapshot(at: 6, known_at: 30)}" == `[("bob", 4200)]`
+  expect salaries.get("bob", at: 5) == 4000
+}
+
+test "a late batch is refused whole" {
+  var salaries = with_backdated_raise()
+  expect salaries.write_all(each(reshuffle(), []), recorded: 19) fails LateWrite { .. }
+  expect salaries.keys() == ["ann"] and salaries.writes("ann").size == 2
+}
+
+test "an empty batch records nothing" {
+  var salaries = with_backdated_raise()
+  salaries.write_all([], recorded: 30)
+  expect salaries.latest_recorded == 20
 }
 
 test "times can be at the very ends of their type" {
