@@ -1,7 +1,16 @@
-// The writes to one key, and the searches through them.
+// The writes to one key, and the index that searches them.
+//
+// Writes are only ever appended, in the order recorded, so those that a moment knew are a prefix of
+// the list. Every 8th write ends a run whose flattened steps are kept as a summary. A run has 8,
+// 64, 512 or more writes: the largest power of 8 that divides the count so far. So any prefix
+// splits into at most 7 runs of each size, and a search goes through those, newest first, with a
+// binary search in each. A summary never changes once it's made.
 
 import ./period as periods { Period }
 import ./steps { Step }
+
+// A larger number saves memory, and gives each search more runs to try.
+const fan_out = 8
 
 // One change to a key. A `value` of none withdraws the key's value over the period.
 pub data Write<Value: Owned, Time: Key + Ordered + Copy + Owned, Known: Key + Ordered + Copy + Owned> {
@@ -25,14 +34,18 @@ pub data Segment<Value: Owned, Time: Key + Ordered + Copy + Owned, Known: Key + 
   recorded: Known,
 }
 
+// The steps of a run of writes, which begins at the position `first`.
+type Summary<Time: Key + Ordered + Copy + Owned> { first: Size, steps: List<Step<Time>> }
+
 pub type History<Value: Owned, Time: Key + Ordered + Copy + Owned, Known: Key + Ordered + Copy + Owned> {
   pub readonly writes: List<Write<Value, Time, Known>>,
+  summaries: List<Summary<Time>>,  // The first ends after 8 writes, the next after 16, and so on.
 }
   claim every later in 0..@writes.size {
     every earlier in 0..later { @writes[earlier].recorded <= @writes[later].recorded }
   }
 
-pub fn History.new() -> History<Value, Time, Known> { History { writes: [] } }
+pub fn History.new() -> History<Value, Time, Known> { History { writes: [], summaries: [] } }
 
 pub fn History.add(edit self, take write: Write<Value, Time, Known>) {
   proved require every earlier in @writes { earlier.recorded <= write.recorded }
@@ -40,6 +53,45 @@ pub fn History.add(edit self, take write: Write<Value, Time, Known>) {
   claim identical(@writes, old @writes + [old write])
 
   @writes.push(write)
+  count = @writes.size
+  if count == (@summaries.size + 1) * fan_out {
+    @summaries.push(@summarize(count, run_length(count)))
+  }
+}
+
+// Returns the largest power of `fan_out` that divides `count`.
+fn run_length(count: Size) -> Size {
+  require count > 0
+
+  var length = 1, rest = count
+  while rest % fan_out == 0 {
+    length *= fan_out
+    rest /= fan_out
+  }
+
+  length
+}
+
+// Returns the summary of the run that ends after `count` writes, if there is one.
+fn History.summary_ending(self, count: Size) -> read Summary<Time>? {
+  if count % fan_out == 0 { @summaries.get(count / fan_out - 1) } else { none }
+}
+
+// Flattens the last `length` of the first `count` writes. The shortest runs come first, so the
+// long ones are copied only a few times.
+fn History.summarize(self, count: Size, length: Size) -> Summary<Time> {
+  var first = count, flat = List<Step<Time>>()
+  while first > count - length {
+    if @summary_ending(first) is some(summary) {
+      flat = steps.overlay(summary.steps, flat)
+      first = summary.first
+    } else {
+      first -= 1
+      flat = steps.overlay(steps.of_period(@writes[first].period, first), flat)
+    }
+  }
+
+  Summary { first, steps: flat }
 }
 
 // Returns how many writes were known. They're always the first ones.
@@ -58,7 +110,18 @@ pub fn History.known(self, known_at: Known?) -> [Write<Value, Time, Known>] {
 
 // Returns the position of the last write that covers `at`, among the first `count`.
 fn History.find_winner(self, count: Int, at: Time) -> Int? {
-  @writes[..count].find_last_where(write => write.period.covers(at))
+  var left = count
+  while left > 0 {
+    if @summary_ending(left) is some(summary) {
+      if steps.winner_at(summary.steps, at) is some(position) { return position }
+      left = summary.first
+    } else {
+      left -= 1
+      if @writes[left].period.covers(at) { return left }
+    }
+  }
+
+  none
 }
 
 pub fn History.get(self, at: Time, known_at: Known?) -> read Value? {
@@ -86,20 +149,11 @@ pub fn History.corrections(
   trail
 }
 
-// Returns the steps of the first `count` writes.
-fn History.flatten(self, count: Int) -> List<Step<Time>> {
-  var flat = List<Step<Time>>()
-  for position in reverse 0..count {
-    flat = steps.overlay(steps.of_period(@writes[position].period, position), flat)
-  }
-
-  flat
-}
-
 pub fn History.timeline(self, known_at: Known?) -> List<Segment<Value, Time, Known>> {
   from self
 
-  flat = @flatten(@count_known(known_at))
+  count = @count_known(known_at)
+  flat = @summarize(count, count).steps
   var segments = List<Segment<Value, Time, Known>>()
   for at, step in flat {
     write = @writes[step.winner else continue]

@@ -15,6 +15,10 @@ pub fn of_period<Time: Key + Ordered + Copy + Owned>(
   if period.end is some(end) { [first, Step { start: end, winner: none }] } else { [first] }
 }
 
+pub fn winner_at<Time: Key + Ordered + Copy + Owned>(steps: [Step<Time>], at: Time) -> Size? {
+  last_winner(steps[..steps.partition_point(step => step.start <= at)])
+}
+
 // Lays `newer` over `older`, which shows through only where `newer` has no winner. Neighboring
 // steps of the result have different winners.
 pub fn overlay<Time: Key + Ordered + Copy + Owned>(
