@@ -36,6 +36,7 @@ pub data Segment<Value: Owned, Time: Key + Ordered + Copy + Owned, Known: Key + 
 
 // The steps of a run of writes, which begins at the position `first`.
 type Summary<Time: Key + Ordered + Copy + Owned> { first: Size, steps: List<Step<Time>> }
+  claim steps.is_ordered(@steps)
 
 pub type History<Value: Owned, Time: Key + Ordered + Copy + Owned, Known: Key + Ordered + Copy + Owned> {
   pub readonly writes: List<Write<Value, Time, Known>>,
@@ -43,6 +44,12 @@ pub type History<Value: Owned, Time: Key + Ordered + Copy + Owned, Known: Key + 
 }
   claim every later in 0..@writes.size {
     every earlier in 0..later { @writes[earlier].recorded <= @writes[later].recorded }
+  }
+
+  claim @summaries.size * fan_out <= @writes.size
+  claim every number, summary in @summaries {
+    summary.first < (number + 1) * fan_out
+      and sums_up(summary.steps, @writes, summary.first, (number + 1) * fan_out)
   }
 
 pub fn History.new() -> History<Value, Time, Known> { History { writes: [], summaries: [] } }
@@ -63,8 +70,13 @@ pub fn History.add(edit self, take write: Write<Value, Time, Known>) {
 fn run_length(count: Size) -> Size {
   require count > 0
 
+  claim 1 <= result <= count
+
   var length = 1, rest = count
   while rest % fan_out == 0 {
+    decreases rest
+    invariant length >= 1 and rest >= 1 and length * rest == count
+
     length *= fan_out
     rest /= fan_out
   }
@@ -74,14 +86,27 @@ fn run_length(count: Size) -> Size {
 
 // Returns the summary of the run that ends after `count` writes, if there is one.
 fn History.summary_ending(self, count: Size) -> read Summary<Time>? {
+  claim if result is some(summary) {
+    summary.first < count and sums_up(summary.steps, @writes, summary.first, count)
+  }
+
   if count % fan_out == 0 { @summaries.get(count / fan_out - 1) } else { none }
 }
 
 // Flattens the last `length` of the first `count` writes. The shortest runs come first, so the
 // long ones are copied only a few times.
 fn History.summarize(self, count: Size, length: Size) -> Summary<Time> {
+  proved require length <= count <= @writes.size
+
+  claim result.first <= count - length and sums_up(result.steps, @writes, result.first, count)
+
   var first = count, flat = List<Step<Time>>()
   while first > count - length {
+    decreases first
+    invariant 0 <= first <= count
+      and steps.is_ordered(flat)
+      and sums_up(flat, @writes, first, count)
+
     if @summary_ending(first) is some(summary) {
       flat = steps.overlay(summary.steps, flat)
       first = summary.first
@@ -110,8 +135,15 @@ pub fn History.known(self, known_at: Known?) -> [Write<Value, Time, Known>] {
 
 // Returns the position of the last write that covers `at`, among the first `count`.
 fn History.find_winner(self, count: Int, at: Time) -> Int? {
+  proved require 0 <= count <= @writes.size
+
+  claim is_winner(result, @writes, 0, count, at)
+
   var left = count
   while left > 0 {
+    decreases left
+    invariant 0 <= left <= count and is_winner(none, @writes, left, count, at)
+
     if @summary_ending(left) is some(summary) {
       if steps.winner_at(summary.steps, at) is some(position) { return position }
       left = summary.first
@@ -173,4 +205,32 @@ pub spec fn scan<Value: Owned, Time: Key + Ordered + Copy + Owned, Known: Key + 
 ) -> Value? {
   last = try writes.find_last_where(write => write.is_known(known_at) and write.period.covers(at))
   writes[last].value
+}
+
+// Whether `winner` is the last position in `first..end` whose write covers the time.
+spec fn is_winner<Value: Owned, Time: Key + Ordered + Copy + Owned, Known: Key + Ordered + Copy + Owned>(
+  winner: Int?,
+  writes: [Write<Value, Time, Known>],
+  first: Int,
+  end: Int,
+  at: Time,
+) -> Bool {
+  0 <= first <= end <= writes.size and match winner {
+    some(position) => first <= position < end
+      and writes[position].period.covers(at)
+      and every later in position + 1..end { not writes[later].period.covers(at) }
+    none => every position in first..end { not writes[position].period.covers(at) }
+  }
+}
+
+// Whether `flat` names the right winner at every time, among the writes in `first..end`.
+spec fn sums_up<Value: Owned, Time: Key + Ordered + Copy + Owned, Known: Key + Ordered + Copy + Owned>(
+  flat: [Step<Time>],
+  writes: [Write<Value, Time, Known>],
+  first: Int,
+  end: Int,
+) -> Bool {
+  every time: Time {
+    is_winner(steps.winner_of(flat, time), writes, first, end, time)
+  }
 }

@@ -11,12 +11,23 @@ pub fn of_period<Time: Key + Ordered + Copy + Owned>(
   period: Period<Time>,
   position: Size,
 ) -> List<Step<Time>> {
+  claim is_ordered(result)
+  claim every time: Time {
+    winner_of(result, time) == if period.covers(time) { some(position) } else { none }
+  }
+
   first = Step { start: period.start, winner: some(position) }
   if period.end is some(end) { [first, Step { start: end, winner: none }] } else { [first] }
 }
 
 pub fn winner_at<Time: Key + Ordered + Copy + Owned>(steps: [Step<Time>], at: Time) -> Size? {
-  last_winner(steps[..steps.partition_point(step => step.start <= at)])
+  proved require is_ordered(steps)
+
+  claim result == winner_of(steps, at)
+
+  begun = steps.partition_point(step => step.start <= at)
+  proof later_steps_are_ignored(steps, begun, at)
+  last_winner(steps[..begun])
 }
 
 // Lays `newer` over `older`, which shows through only where `newer` has no winner. Neighboring
@@ -25,8 +36,28 @@ pub fn overlay<Time: Key + Ordered + Copy + Owned>(
   older: [Step<Time>],
   newer: [Step<Time>],
 ) -> List<Step<Time>> {
+  proved require is_ordered(older), is_ordered(newer)
+
+  claim is_ordered(result)
+  claim every time: Time {
+    winner_of(result, time) == (winner_of(newer, time) else winner_of(older, time))
+  }
+
   var merged = List<Step<Time>>(), older_done = 0, newer_done = 0
   while older_done < older.size or newer_done < newer.size {
+    decreases older.size - older_done + newer.size - newer_done
+    invariant 0 <= older_done <= older.size and 0 <= newer_done <= newer.size
+    invariant is_ordered(merged)
+    invariant precedes(merged, older, older_done) and precedes(merged, newer, newer_done)
+    invariant precedes(older[..older_done], newer, newer_done)
+    invariant precedes(newer[..newer_done], older, older_done)
+    invariant last_winner(merged)
+      == (last_winner(newer[..newer_done]) else last_winner(older[..older_done]))
+    invariant every time: Time {
+      winner_of(merged, time)
+        == (winner_of(newer[..newer_done], time) else winner_of(older[..older_done], time))
+    }
+
     is_older_next = newer_done == newer.size
       or (older_done < older.size and older[older_done].start < newer[newer_done].start)
     start = if is_older_next { older[older_done].start } else { newer[newer_done].start }
@@ -42,4 +73,37 @@ pub fn overlay<Time: Key + Ordered + Copy + Owned>(
 
 fn last_winner<Time: Key + Ordered + Copy + Owned>(steps: [Step<Time>]) -> Size? {
   (try steps.last()).winner
+}
+
+pub spec fn is_ordered<Time: Key + Ordered + Copy + Owned>(steps: [Step<Time>]) -> Bool {
+  every later in 0..steps.size {
+    every earlier in 0..later { steps[earlier].start < steps[later].start }
+  }
+}
+
+// What a list of steps means: the winner at a time is that of the last step that has begun.
+pub spec fn winner_of<Time: Key + Ordered + Copy + Owned>(steps: [Step<Time>], at: Time) -> Size? {
+  last = try steps.last()
+  if last.start <= at { last.winner } else { winner_of(steps[..steps.size - 1], at) }
+}
+
+// Whether `done` ends before the step at `next` in `other` begins, if there are such steps.
+spec fn precedes<Time: Key + Ordered + Copy + Owned>(
+  done: [Step<Time>],
+  other: [Step<Time>],
+  next: Int,
+) -> Bool {
+  done.size == 0 or not 0 <= next < other.size or done[done.size - 1].start < other[next].start
+}
+
+pub proof fn later_steps_are_ignored<Time: Key + Ordered + Copy + Owned>(
+  steps: [Step<Time>],
+  begun: Int,
+  at: Time,
+) {
+  require 0 <= begun <= steps.size, every later in begun..steps.size { at < steps[later].start }
+
+  claim winner_of(steps, at) == winner_of(steps[..begun], at)
+
+  if begun < steps.size { later_steps_are_ignored(steps[..steps.size - 1], begun, at) }
 }
