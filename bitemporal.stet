@@ -177,6 +177,11 @@ pub fn BitemporalMap.timeline(
 ) -> List<Segment<Value, Time, Known>> {
   from self
 
+  claim history.are_apart(result)
+  claim every time: Time {
+    identical(history.shown_at(result, time), @answer(key, time, known_at))
+  }
+
   (@histories.get(key) else return []).timeline(known_at)
 }
 
@@ -190,12 +195,16 @@ pub fn BitemporalMap.corrections(
 ) -> List<read Write<Value, Time, Known>> {
   from self
 
+  claim identical(result, @writes_to(key).filter(write => write.applies(at, known_at)))
+
   (@histories.get(key) else return []).corrections(at, known_at)
 }
 
 // Returns every known write to `key`, whatever its period, oldest first.
 pub fn BitemporalMap.writes(self, key: K, known_at: Known? = none) -> [Write<Value, Time, Known>] {
   from self
+
+  claim identical(result, @writes_to(key).filter(write => write.is_known(known_at)))
 
   (@histories.get(key) else return []).known(known_at)
 }

@@ -130,6 +130,8 @@ fn History.count_known(self, known_at: Known?) -> Int {
 pub fn History.known(self, known_at: Known?) -> [Write<Value, Time, Known>] {
   from self
 
+  claim identical(result, @writes.filter(write => write.is_known(known_at)))
+
   @writes[..@count_known(known_at)]
 }
 
@@ -171,8 +173,17 @@ pub fn History.corrections(
 ) -> List<read Write<Value, Time, Known>> {
   from self
 
+  claim identical(result, @writes.filter(write => write.applies(at, known_at)))
+
   var trail = List<read Write<Value, Time, Known>>(), count = @count_known(known_at)
   while @find_winner(count, at) is some(position) {
+    decreases count
+    invariant 0 <= count <= @count_known(known_at)
+    invariant identical(
+      trail.reversed(),
+      @writes[count..].filter(write => write.applies(at, known_at)),
+    )
+
     trail.push(@writes[position])
     count = position
   }
@@ -184,10 +195,35 @@ pub fn History.corrections(
 pub fn History.timeline(self, known_at: Known?) -> List<Segment<Value, Time, Known>> {
   from self
 
+  claim are_apart(result)
+  claim every time: Time {
+    identical(shown_at(result, time), scan(@writes, time, known_at))
+  }
+
   count = @count_known(known_at)
   flat = @summarize(count, count).steps
   var segments = List<Segment<Value, Time, Known>>()
   for at, step in flat {
+    invariant are_apart(segments)
+    invariant every segment in segments {
+      at == flat.size or (segment.period.end is some(end) and end <= flat[at].start)
+    }
+
+    invariant every time: Time {
+      identical(
+        shown_at(segments, time),
+        if at == flat.size or time < flat[at].start { scan(@writes, time, known_at) } else { none },
+      )
+    }
+
+    prove every time: Time {
+      if step.start <= time and (at + 1 == flat.size or time < flat[at + 1].start) {
+        steps.winner_of(flat, time) == step.winner
+      }
+    } by {
+      steps.later_steps_are_ignored(flat, at + 1, time)
+    }
+
     write = @writes[step.winner else continue]
     value = write.value else continue
     period = periods.of_bounds(step.start, flat.get(at + 1)?.start)
@@ -197,14 +233,42 @@ pub fn History.timeline(self, known_at: Known?) -> List<Segment<Value, Time, Kno
   segments
 }
 
+pub spec fn Write.applies(self, at: Time, known_at: Known?) -> Bool {
+  @is_known(known_at) and @period.covers(at)
+}
+
 // The rule for every answer: scan the writes, and take the last known one that covers the time.
 pub spec fn scan<Value: Owned, Time: Key + Ordered + Copy + Owned, Known: Key + Ordered + Copy + Owned>(
   writes: [Write<Value, Time, Known>],
   at: Time,
   known_at: Known?,
 ) -> Value? {
-  last = try writes.find_last_where(write => write.is_known(known_at) and write.period.covers(at))
+  last = try writes.find_last_where(write => write.applies(at, known_at))
   writes[last].value
+}
+
+// Whether each segment ends by the time that any later one starts.
+pub spec fn are_apart<Value: Owned, Time: Key + Ordered + Copy + Owned, Known: Key + Ordered + Copy + Owned>(
+  segments: [Segment<Value, Time, Known>],
+) -> Bool {
+  every later in 0..segments.size {
+    every earlier in 0..later {
+      segments[earlier].period.end is some(end) and end <= segments[later].period.start
+    }
+  }
+}
+
+// The value that a timeline shows at one time.
+pub spec fn shown_at<Value: Owned, Time: Key + Ordered + Copy + Owned, Known: Key + Ordered + Copy + Owned>(
+  segments: [Segment<Value, Time, Known>],
+  at: Time,
+) -> Value? {
+  last = try segments.last()
+  if last.period.covers(at) {
+    some(last.value)
+  } else {
+    shown_at(segments[..segments.size - 1], at)
+  }
 }
 
 // Whether `winner` is the last position in `first..end` whose write covers the time.
