@@ -150,8 +150,26 @@ pub fn BitemporalMap.get(self, key: K, at: Time, known_at: Known? = none) -> rea
 pub fn BitemporalMap.snapshot(self, at: Time, known_at: Known? = none) -> List<(K, read Value)> {
   from self
 
+  claim every later in 1..result.size { result[later - 1].0 < result[later].0 }
+  claim every entry in result { identical(some(entry.1), @answer(entry.0, at, known_at)) }
+  claim every key: K {
+    @answer(key, at, known_at) is none or any entry in result { entry.0 == key }
+  }
+
   var entries = List<(K, read Value)>()
   for entry in @histories.iter() {
+    invariant every later in 1..entries.size { entries[later - 1].0 < entries[later].0 }
+    invariant every left in _rest.entries() {
+      entries.size == 0 or entries[entries.size - 1].0 < left.key
+    }
+
+    invariant every key: K {
+      @answer(key, at, known_at) is none
+        or entries.any(done => done.0 == key)
+        or _rest.entries().any(left => left.key == key)
+    }
+
+    prove identical(entry.value.writes, @writes_to(entry.key))
     if entry.value.get(at, known_at) is some(value) { entries.push((entry.key, value)) }
   }
 
@@ -160,8 +178,24 @@ pub fn BitemporalMap.snapshot(self, at: Time, known_at: Known? = none) -> List<(
 
 // Returns the keys that any known write names, in order, even those that have been withdrawn.
 pub fn BitemporalMap.keys(self, known_at: Known? = none) -> List<K> {
+  claim every later in 1..result.size { result[later - 1] < result[later] }
+  claim every key: K {
+    result.has(key) == @writes_to(key).any(write => write.is_known(known_at))
+  }
+
   var keys = List<K>()
   for entry in @histories.iter() {
+    invariant every later in 1..keys.size { keys[later - 1] < keys[later] }
+    invariant every left in _rest.entries() { keys.size == 0 or keys[keys.size - 1] < left.key }
+    invariant every key: K {
+      if @writes_to(key).any(write => write.is_known(known_at)) {
+        keys.has(key) or _rest.entries().any(left => left.key == key)
+      }
+    }
+
+    invariant every key in keys { @writes_to(key).any(write => write.is_known(known_at)) }
+
+    prove identical(entry.value.writes, @writes_to(entry.key))
     if not entry.value.known(known_at).is_empty() { keys.push(entry.key) }
   }
 
