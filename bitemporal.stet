@@ -276,6 +276,8 @@ pub spec fn writes_among<K: Key + Owned, Value: Owned, Time: Key + Ordered + Cop
   key: K,
   recorded: Known,
 ) -> [Write<Value, Time, Known>] {
+  claim every write in result { write.recorded == recorded }
+
   last = changes.last() else return []
   before = writes_among(changes[..changes.size - 1], key, recorded)
   if last.key == key {

@@ -1,7 +1,7 @@
 // The laws that span several calls. This file is only here for its proofs, and the package's users
 // can't import it.
 
-import ./bitemporal { BitemporalMap, Period }
+import ./bitemporal { BitemporalMap, Change, Period }
 
 pub type Numbers = BitemporalMap<Int, Int, Int, Int>
 
@@ -56,4 +56,22 @@ pub fn write_has_exact_reach(
   } else {
     map.get(key, at, known_at) == before.get(key, at, known_at)
   }
+}
+
+// A batch changes nothing that an earlier moment knew.
+pub fn batch_spares_the_past(
+  edit map: Numbers,
+  changes: List<Change<Int, Int, Int>>,
+  recorded: Int,
+  key: Int,
+  at: Int,
+  known_at: Int,
+) -> Bool {
+  require known_at < recorded
+
+  claim result
+
+  before = copy map
+  map.write_all(changes, recorded) catch _ {}
+  map.get(key, at, known_at) == before.get(key, at, known_at)
 }
