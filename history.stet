@@ -184,6 +184,7 @@ pub fn History.corrections(
       @writes[count..].filter(write => write.applies(at, known_at)),
     )
 
+    proof trail_gains_winner(@writes, position, count, at, known_at)
     trail.push(@writes[position])
     count = position
   }
@@ -297,4 +298,19 @@ spec fn sums_up<Value: Owned, Time: Key + Ordered + Copy + Owned, Known: Key + O
   every time: Time {
     is_winner(steps.winner_of(flat, time), writes, first, end, time)
   }
+}
+
+proof fn trail_gains_winner<Value: Owned, Time: Key + Ordered + Copy + Owned, Known: Key + Ordered + Copy + Owned>(
+  writes: [Write<Value, Time, Known>],
+  position: Int,
+  count: Int,
+  at: Time,
+  known_at: Known?,
+) {
+  require is_winner(position, writes, 0, count, at), writes[position].is_known(known_at)
+
+  claim identical(
+    writes[position..].filter(write => write.applies(at, known_at)),
+    [writes[position]] + writes[count..].filter(write => write.applies(at, known_at)),
+  )
 }

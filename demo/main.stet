@@ -1,0 +1,56 @@
+// A payroll office pays Ann for March, learns in April of a raise that was due since February, and
+// works out what she's owed.
+
+import bitemporal { BitemporalMap, Period }
+import time { Date }
+
+// Monthly salaries by name. Both timelines are in days here, though they can have different types.
+type Salaries = BitemporalMap<Text, Int, Date, Date>
+
+fn date(month: Int, day: Int) -> Date { Date { year: 2026, month, day } }
+
+fn print_timeline(salaries: Salaries, known_at: Date) {
+  Console.print("Ann's salary, as known on {known_at}:")
+  for segment in salaries.timeline("Ann", known_at) {
+    Console.print("  {segment.value} {segment.period}")
+  }
+}
+
+fn print_back_pay(salaries: Salaries, months: [Int]) {
+  Console.print("Back pay:")
+  for month in months {
+    payday = date(month, 25)
+
+    // Nothing is due for a month with no salary.
+    paid = salaries.get("Ann", at: payday, known_at: payday) else 0
+    due = salaries.get("Ann", at: payday) else 0
+    Console.print("  {payday}: paid {paid}, due {due}, owed {due - paid}")
+  }
+}
+
+fn print_audit_trail(salaries: Salaries, at: Date) {
+  Console.print("The corrections behind {at}:")
+  for write in salaries.corrections("Ann", at) {
+    action = if write.value is some(salary) { "set to {salary}" } else { "withdrawn" }
+    Console.print("  on {write.recorded}, {action} {write.period}")
+  }
+}
+
+fn main() {
+  var salaries = Salaries.new()
+  salaries.set("Ann", 5000, Period.starting(date(1, 1)), recorded: date(1, 2))
+  salaries.set("Ann", 5500, Period.starting(date(2, 1)), recorded: date(4, 10))
+
+  unpaid_leave = Period.between(date(7, 1), date(8, 1))
+  salaries.withdraw("Ann", unpaid_leave, recorded: date(5, 4))
+
+  print_timeline(salaries, known_at: date(3, 25))
+  print_timeline(salaries, known_at: date(5, 25))
+  print_back_pay(salaries, [1, 2, 3, 4])
+  print_audit_trail(salaries, at: date(7, 25))
+
+  // Nobody can pretend that the raise was known all along.
+  salaries.set("Ann", 5500, Period.starting(date(2, 1)), recorded: date(2, 1)) catch late {
+    Console.print("Refused: {late}")
+  }
+}

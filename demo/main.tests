@@ -1,0 +1,25 @@
+import system { FakeLog, FakeStdout }
+
+test "the demo finds Ann's back pay, and refuses to rewrite the past" {
+  var stdout = FakeStdout.new()
+  code = with Console = edit stdout, Log = FakeLog.new() { main() }
+  expect code == 0
+  expect stdout.out.utf8_lossy().lines() == [
+    "Ann's salary, as known on 2026-03-25:",
+    "  5000 from 2026-01-01 on",
+    "Ann's salary, as known on 2026-05-25:",
+    "  5000 from 2026-01-01 until 2026-02-01",
+    "  5500 from 2026-02-01 until 2026-07-01",
+    "  5500 from 2026-08-01 on",
+    "Back pay:",
+    "  2026-01-25: paid 5000, due 5000, owed 0",
+    "  2026-02-25: paid 5000, due 5500, owed 500",
+    "  2026-03-25: paid 5000, due 5500, owed 500",
+    "  2026-04-25: paid 5500, due 5500, owed 0",
+    "The corrections behind 2026-07-25:",
+    "  on 2026-01-02, set to 5000 from 2026-01-01 on",
+    "  on 2026-04-10, set to 5500 from 2026-02-01 on",
+    "  on 2026-05-04, withdrawn from 2026-07-01 until 2026-08-01",
+    "Refused: a write recorded at 2026-02-01 can't follow one recorded at 2026-05-04",
+  ]
+}
