@@ -4,6 +4,8 @@
 // that was recorded. Every query takes a `known_at`, and sees only the writes that were recorded
 // at or before that moment. If it's left out, the query sees every write.
 
+// There's no `must only panic explicitly` here. A few guards follow only from the index's claims,
+// and the release of an importer with other types of time would be refused for them.
 pub module
 
 import sorted { SortedMap }

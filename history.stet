@@ -98,6 +98,7 @@ fn History.summary_ending(self, count: Size) -> read Summary<Time>? {
 fn History.summarize(self, count: Size, length: Size) -> Summary<Time> {
   proved require length <= count <= @writes.size
 
+  claim terminates
   claim result.first <= count - length and sums_up(result.steps, @writes, result.first, count)
 
   var first = count, flat = List<Step<Time>>()
@@ -139,6 +140,7 @@ pub fn History.known(self, known_at: Known?) -> [Write<Value, Time, Known>] {
 fn History.find_winner(self, count: Int, at: Time) -> Int? {
   proved require 0 <= count <= @writes.size
 
+  claim terminates
   claim is_winner(result, @writes, 0, count, at)
 
   var left = count
@@ -173,6 +175,7 @@ pub fn History.corrections(
 ) -> List<read Write<Value, Time, Known>> {
   from self
 
+  claim terminates
   claim identical(result, @writes.filter(write => write.applies(at, known_at)))
 
   var trail = List<read Write<Value, Time, Known>>(), count = @count_known(known_at)
@@ -219,10 +222,20 @@ pub fn History.timeline(self, known_at: Known?) -> List<Segment<Value, Time, Kno
 
     prove every time: Time {
       if step.start <= time and (at + 1 == flat.size or time < flat[at + 1].start) {
-        steps.winner_of(flat, time) == step.winner
+        is_winner(step.winner, @writes, 0, count, time)
       }
     } by {
       steps.later_steps_are_ignored(flat, at + 1, time)
+    }
+
+    prove is_winner(step.winner, @writes, 0, count, step.start)
+    prove every time: Time {
+      if is_winner(step.winner, @writes, 0, count, time) {
+        identical(
+          scan(@writes, time, known_at),
+          if step.winner is some(position) { @writes[position].value } else { none },
+        )
+      }
     }
 
     write = @writes[step.winner else continue]
