@@ -42,10 +42,12 @@ pub type History<Value: Owned, Time: Key + Ordered + Copy + Owned, Known: Key + 
   pub readonly writes: List<Write<Value, Time, Known>>,
   summaries: List<Summary<Time>>,  // The first ends after 8 writes, the next after 16, and so on.
 }
+  // The writes are in the order recorded.
   claim every later in 0..@writes.size {
     every earlier in 0..later { @writes[earlier].recorded <= @writes[later].recorded }
   }
 
+  // Each summary agrees with the writes of its run.
   claim @summaries.size * fan_out <= @writes.size
   claim every number, summary in @summaries {
     summary.first < (number + 1) * fan_out
@@ -104,6 +106,8 @@ fn History.summarize(self, count: Size, length: Size) -> Summary<Time> {
   var first = count, flat = List<Step<Time>>()
   while first > count - length {
     decreases first
+
+    // `flat` is always the steps of the writes that have been passed so far.
     invariant 0 <= first <= count
       and steps.is_ordered(flat)
       and sums_up(flat, @writes, first, count)
@@ -313,6 +317,7 @@ spec fn sums_up<Value: Owned, Time: Key + Ordered + Copy + Owned, Known: Key + O
   }
 }
 
+// Moving back to the next winner adds just that write to an audit trail.
 proof fn trail_gains_winner<Value: Owned, Time: Key + Ordered + Copy + Owned, Known: Key + Ordered + Copy + Owned>(
   writes: [Write<Value, Time, Known>],
   position: Int,

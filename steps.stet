@@ -26,6 +26,8 @@ pub fn winner_at<Time: Key + Ordered + Copy + Owned>(steps: [Step<Time>], at: Ti
   claim result == winner_of(steps, at)
 
   begun = steps.partition_point(step => step.start <= at)
+
+  // The search and `winner_of` stop at the same step, since every later one starts after `at`.
   proof later_steps_are_ignored(steps, begun, at)
   last_winner(steps[..begun])
 }
@@ -47,10 +49,14 @@ pub fn overlay<Time: Key + Ordered + Copy + Owned>(
   while older_done < older.size or newer_done < newer.size {
     decreases older.size - older_done + newer.size - newer_done
     invariant 0 <= older_done <= older.size and 0 <= newer_done <= newer.size
+
+    // Every step that's done starts before any that's left, so `merged` stays in order.
     invariant is_ordered(merged)
     invariant precedes(merged, older, older_done) and precedes(merged, newer, newer_done)
     invariant precedes(older[..older_done], newer, newer_done)
     invariant precedes(newer[..newer_done], older, older_done)
+
+    // Leaving out a step whose winner is the same as the last one's changes nothing.
     invariant last_winner(merged)
       == (last_winner(newer[..newer_done]) else last_winner(older[..older_done]))
     invariant every time: Time {
