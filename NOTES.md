@@ -12,3 +12,9 @@
 5. **A timeline tells the same story as the lookups,** in order, with no overlaps and nothing left out.
 6. **An audit trail is complete.** It has every known write that covers the time, in the order written, and no other.
 7. **A lookup searches only its own key's history.**
+
+## Other rules
+- A withdrawal is kept as a write even where there was no value, so it shows in `corrections`, `writes` and `keys`.
+- An empty batch records nothing, and doesn't move `latest_recorded`. It's still refused if it's late.
+- The two timelines are never compared, so a write can be about a time that's still to come. A `known_at` after the latest write sees every write so far.
+- The map doesn't read a clock. One write that's recorded far in the future makes it refuse every write before that moment.
