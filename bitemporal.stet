@@ -62,6 +62,10 @@ pub fn BitemporalMap.set(
   recorded: Known,
 ) fails LateWrite<Known> {
   claim fails == (old self).is_late(recorded)
+  claim if fails LateWrite(late) {
+    late.recorded == recorded and late.latest == @latest_recorded
+  }
+
   claim if fails {
     identical(self, old self)
   } else {
@@ -77,6 +81,10 @@ pub fn BitemporalMap.set(
 pub fn BitemporalMap.withdraw(edit self, key: K, take period: Period<Time>, recorded: Known)
     fails LateWrite<Known> {
   claim fails == (old self).is_late(recorded)
+  claim if fails LateWrite(late) {
+    late.recorded == recorded and late.latest == @latest_recorded
+  }
+
   claim if fails {
     identical(self, old self)
   } else {
@@ -95,6 +103,10 @@ pub fn BitemporalMap.write_all(
   recorded: Known,
 ) fails LateWrite<Known> {
   claim fails == (old self).is_late(recorded)
+  claim if fails LateWrite(late) {
+    late.recorded == recorded and late.latest == @latest_recorded
+  }
+
   claim if fails or (old changes).size == 0 {
     identical(self, old self)
   } else {

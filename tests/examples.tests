@@ -79,7 +79,11 @@ test "a late write is refused, even to another key" {
     latest: 20,
   }
 
-  expect salaries.withdraw(key, Period.starting(0), recorded: 19) fails LateWrite { .. }
+  expect salaries.withdraw(key, Period.starting(0), recorded: 19) fails LateWrite {
+    recorded: 19,
+    latest: 20,
+  }
+
   expect salaries.get(key, at: 0) is none and salaries.get("ann", at: 4) == 5500
   expect salaries.latest_recorded == 20 and salaries.keys() == ["ann"]
 }
@@ -113,7 +117,11 @@ test "a batch becomes known all at once, and its later changes win" {
 
 test "a late batch is refused whole" {
   var salaries = with_backdated_raise()
-  expect salaries.write_all(each(reshuffle(), []), recorded: 19) fails LateWrite { .. }
+  expect salaries.write_all(each(reshuffle(), []), recorded: 19) fails LateWrite {
+    recorded: 19,
+    latest: 20,
+  }
+
   expect salaries.keys() == ["ann"] and salaries.writes("ann").size == 2
 }
 
