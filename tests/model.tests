@@ -1,10 +1,11 @@
 // Compares the package with one plain list of writes, which each query scans from the start.
 
-import bitemporal { BitemporalMap, LateWrite, Period, Write }
+import bitemporal { BitemporalMap, Change, LateWrite, Period, Write }
 import random
 
 type Numbers = BitemporalMap<Int, Int, Int, Int>
 
+data Edit { key: Int, value: Int?, start: Int, end: Int? }
 data Row { key: Int, value: Int?, start: Int, end: Int?, recorded: Int }
 
 type Model { rows: List<Row> = [] }
@@ -31,25 +32,38 @@ fn plain_timeline(known: [Row], horizon: Int) -> List<Row> {
   segments
 }
 
-// Makes the same write in both, and expects the map to refuse it just when it's late.
-fn write(edit map: Numbers, edit model: Model, row: Row) {
-  if model.rows.last() is some(last) and row.recorded < last.recorded {
-    expect send(edit map, row) fails LateWrite { .. }
+// Makes the same call on both, and expects the map to refuse it just when it's late.
+fn call(edit map: Numbers, edit model: Model, edits: [Edit], recorded: Int, is_batch: Bool) {
+  if model.rows.last() is some(last) and recorded < last.recorded {
+    expect send(edit map, edits, recorded, is_batch) fails LateWrite(late)
+      and late.recorded == recorded
+      and late.latest == last.recorded
   } else {
-    send(edit map, row)
-    model.rows.push(row)
+    send(edit map, edits, recorded, is_batch)
+    for made in edits {
+      Edit { key, value, start, end } = made
+      model.rows.push(Row { key, value, start, end, recorded })
+    }
   }
 
   expect map.latest_recorded == model.rows.last()?.recorded
 }
 
-fn send(edit map: Numbers, row: Row) {
-  Row { key, start, recorded, .. } = row
-  period = if row.end is some(end) { Period.between(start, end) } else { Period.starting(start) }
-  match row.value {
-    some(value) => map.set(key, value, period, recorded)
-    none => map.withdraw(key, period, recorded)
+fn send(edit map: Numbers, edits: [Edit], recorded: Int, is_batch: Bool) {
+  changes = edits.map(made => change_of(made))
+  if is_batch { return map.write_all(changes, recorded) }
+
+  [change] = changes else panic("only a batch has more or less than one change")
+  match change.value {
+    some(value) => map.set(change.key, value, change.period, recorded)
+    none => map.withdraw(change.key, change.period, recorded)
   }
+}
+
+fn change_of(made: Edit) -> Change<Int, Int, Int> {
+  Edit { key, value, start, .. } = made
+  period = if made.end is some(end) { Period.between(start, end) } else { Period.starting(start) }
+  Change { key, value, period }
 }
 
 fn row_of(key: Int, made: Write<Int, Int, Int>) -> Row {
@@ -99,26 +113,35 @@ fn compare_all_keys(map: Numbers, model: Model, known_at: Int?) {
 type Small = Int where 0 <= it <= 5
 type Length = Int where 1 <= it <= 4
 type Delay = Int where -1 <= it <= 2
-data Step { is_other_key: Bool, value: Small?, start: Small, length: Length?, delay: Delay }
+data SmallEdit { is_other_key: Bool, value: Small?, start: Small, length: Length? }
+type Batch = List<SmallEdit> where it.size <= 10
+type Call = single(SmallEdit) | batch(Batch)
+data Step { call: Call, delay: Delay }
+
+fn edit_of(small: SmallEdit) -> Edit {
+  SmallEdit { value, start, .. } = small
+  Edit {
+    key: Int(small.is_other_key),
+    value,
+    start,
+    end: small.length.map(length => start + length),
+  }
+}
 
 test "every query agrees with a scan, at every moment" (steps: List<Step>) {
   var map = Numbers.new(), model = Model {}, now = 0
   for step in steps {
-    Step { value, start, .. } = step
-    end = step.length.map(length => start + length)
     now += step.delay
-    write(edit map, edit model, Row {
-      key: Int(step.is_other_key),
-      value,
-      start,
-      end,
-      recorded: now,
-    })
+    match step.call {
+      :single(small) => call(edit map, edit model, [edit_of(small)], now, is_batch: false)
+      :batch(batch) =>
+        call(edit map, edit model, batch.map(small => edit_of(small)), now, is_batch: true)
+    }
   }
 
   compare_all_keys(map, model, none)
-  for row in model.rows {
-    for known_at in [row.recorded - 1, row.recorded] { compare_all_keys(map, model, known_at) }
+  for known_at in Set.of(model.rows.flat_map(row => [row.recorded - 1, row.recorded])) {
+    compare_all_keys(map, model, known_at)
   }
 }
 
@@ -127,13 +150,22 @@ test "a long history agrees with a scan" {
   longest = each(1, 6, 150)
   horizon = 300
   var map = Numbers.new(), model = Model {}, rng = random.new(u64(longest)), now = 0
-  for number in 0..1400 {
-    start = rng.below(horizon - longest)
-    end: Int? = if rng.below(400) == 0 { none } else { start + 1 + rng.below(longest) }
-    value: Int? = if rng.below(6) == 0 { none } else { number }
+  var number = 0
+  while number < 1400 {
+    // A batch can end a run of the index in its middle, or several runs.
+    is_batch = rng.below(50) == 0
+    var edits = List<Edit>()
+    for _ in 0..(if is_batch { rng.below(20) } else { 1 }) {
+      start = rng.below(horizon - longest)
+      end: Int? = if rng.below(400) == 0 { none } else { start + 1 + rng.below(longest) }
+      value: Int? = if rng.below(6) == 0 { none } else { number }
+      edits.push(Edit { key: 0, value, start, end })
+      number += 1
+    }
+
     now += rng.below(3)
     recorded = if rng.below(20) == 0 { now - 3 } else { now }
-    write(edit map, edit model, Row { key: 0, value, start, end, recorded })
+    call(edit map, edit model, edits, recorded, is_batch)
   }
 
   for known_at in 0..=now by 37 { compare(map, model, 0, known_at, horizon) }
