@@ -2,9 +2,9 @@
 
 import bitemporal { BitemporalMap, Change, LateWrite, Period, Write }
 import random
+import time { Date }
 
-type Numbers = BitemporalMap<Int, Int, Int, Int>
-
+// The model is all numbers, whatever types the map has.
 data Edit { key: Int, value: Int?, start: Int, end: Int? }
 data Row { key: Int, value: Int?, start: Int, end: Int?, recorded: Int }
 
@@ -32,43 +32,115 @@ fn plain_timeline(known: [Row], horizon: Int) -> List<Row> {
   segments
 }
 
+// A map beside its model. The four functions turn the model's numbers into the map's types, and
+// those for keys and times keep their order.
+type Trial<K: Key + Ordered + Copy + Owned, Value: Equal + Copy + Owned, Time: Key + Ordered + Copy + Owned, Known: Key + Ordered + Copy + Owned> {
+  key_of: fn(Int) -> K,
+  value_of: fn(Int) -> Value,
+  time_of: fn(Int) -> Time,
+  known_of: fn(Int) -> Known,
+  map: BitemporalMap<K, Value, Time, Known>,
+  model: Model = Model {},
+}
+
+fn same(n: Int) -> Int { n }
+fn text_of(n: Int) -> Text { "no. {(n + 10_000).zero_pad(5)}" }
+fn pair_of(n: Int) -> (Int, Text) { (n.floor_div(3), "a".repeat(n.floor_mod(3))) }
+fn moment_of(n: Int) -> Moment { Moment.from_ms(n) }
+fn readings_of(n: Int) -> List<F64> { List.filled(n % 3, 0.5) + [F64(n)] }
+
+// The year and the month roll over within a few ticks.
+fn date_of(n: Int) -> Date {
+  Date { year: 2000 + n.floor_div(4), month: 1 + n.floor_mod(4) / 2, day: 1 + n.floor_mod(2) }
+}
+
+fn with_numbers() -> Trial<Int, Int, Int, Int> {
+  Trial { key_of: same, value_of: same, time_of: same, known_of: same, map: BitemporalMap.new() }
+}
+
+fn with_dates() -> Trial<Text, Text, Date, Moment> {
+  Trial {
+    key_of: text_of,
+    value_of: text_of,
+    time_of: date_of,
+    known_of: moment_of,
+    map: BitemporalMap.new(),
+  }
+}
+
+// Here the keys, the values and both kinds of time all own memory.
+fn with_owners() -> Trial<(Int, Text), List<F64>, Text, (Int, Text)> {
+  Trial {
+    key_of: pair_of,
+    value_of: readings_of,
+    time_of: text_of,
+    known_of: pair_of,
+    map: BitemporalMap.new(),
+  }
+}
+
 // Makes the same call on both, and expects the map to refuse it just when it's late.
-fn call(edit map: Numbers, edit model: Model, edits: [Edit], recorded: Int, is_batch: Bool) {
-  if model.rows.last() is some(last) and recorded < last.recorded {
-    expect send(edit map, edits, recorded, is_batch) fails LateWrite(late)
-      and late.recorded == recorded
-      and late.latest == last.recorded
+fn Trial.call(edit self, edits: [Edit], recorded: Int, is_batch: Bool) {
+  if @model.rows.last()?.recorded is some(latest) and recorded < latest {
+    expect @send(edits, recorded, is_batch) fails LateWrite(late)
+      and late.recorded == @known_of(recorded)
+      and late.latest == @known_of(latest)
   } else {
-    send(edit map, edits, recorded, is_batch)
+    @send(edits, recorded, is_batch)
     for made in edits {
       Edit { key, value, start, end } = made
-      model.rows.push(Row { key, value, start, end, recorded })
+      @model.rows.push(Row { key, value, start, end, recorded })
     }
   }
 
-  expect map.latest_recorded == model.rows.last()?.recorded
+  expect @map.latest_recorded == @moment(@model.rows.last()?.recorded)
 }
 
-fn send(edit map: Numbers, edits: [Edit], recorded: Int, is_batch: Bool) {
-  changes = edits.map(made => change_of(made))
-  if is_batch { return map.write_all(changes, recorded) }
+fn Trial.send(edit self, edits: [Edit], recorded: Int, is_batch: Bool) {
+  moment = @known_of(recorded)
+  changes = edits.map(made => Change {
+    key: @key_of(made.key),
+    value: made.value.map(value => @value_of(value)),
+    period: @period(made.start, made.end),
+  })
+
+  if is_batch { return @map.write_all(changes, moment) }
 
   [change] = changes else panic("only a batch has more or less than one change")
   match change.value {
-    some(value) => map.set(change.key, value, change.period, recorded)
-    none => map.withdraw(change.key, change.period, recorded)
+    some(value) => @map.set(change.key, value, change.period, moment)
+    none => @map.withdraw(change.key, change.period, moment)
   }
 }
 
-fn change_of(made: Edit) -> Change<Int, Int, Int> {
-  Edit { key, value, start, .. } = made
-  period = if made.end is some(end) { Period.between(start, end) } else { Period.starting(start) }
-  Change { key, value, period }
+fn Trial.moment(self, known_at: Int?) -> Known? { known_at.map(n => @known_of(n)) }
+
+fn Trial.period(self, start: Int, end: Int?) -> Period<Time> {
+  bound = end else return Period.starting(@time_of(start))
+  Period.between(@time_of(start), @time_of(bound))
 }
 
-fn row_of(key: Int, made: Write<Int, Int, Int>) -> Row {
-  Row {
-    key,
+// What a write or a segment says, in the map's types.
+data Fact<Value: Owned, Time: Owned, Known: Owned> {
+  value: Value?,
+  start: Time,
+  end: Time?,
+  recorded: Known,
+}
+
+fn Trial.facts(self, rows: [Row]) -> List<Fact<Value, Time, Known>> {
+  rows.map(row => Fact {
+    value: row.value.map(value => @value_of(value)),
+    start: @time_of(row.start),
+    end: row.end.map(end => @time_of(end)),
+    recorded: @known_of(row.recorded),
+  })
+}
+
+fn fact_of<Value: Copy + Owned, Time: Key + Ordered + Copy + Owned, Known: Key + Ordered + Copy + Owned>(
+  made: Write<Value, Time, Known>,
+) -> Fact<Value, Time, Known> {
+  Fact {
     value: made.value,
     start: made.period.start,
     end: made.period.end,
@@ -76,36 +148,41 @@ fn row_of(key: Int, made: Write<Int, Int, Int>) -> Row {
   }
 }
 
-// Tries every query at each time from just before 0 to `horizon`.
-fn compare(map: Numbers, model: Model, key: Int, known_at: Int?, horizon: Int) {
-  known = model.known(key, known_at)
-  expect map.writes(key, known_at).map(made => row_of(key, made)) == known
+// Tries every query about one key, at each time from just before 0 to `horizon`.
+fn Trial.compare_key(self, number: Int, known_at: Int?, horizon: Int) {
+  (key, moment) = (@key_of(number), @moment(known_at))
+  known = @model.known(number, known_at)
+  expect @map.writes(key, moment).map(made => fact_of(made)) == @facts(known)
   for at in -1..=horizon {
-    covering = known.filter(row => row.covers(at))
+    covering = @facts(known.filter(row => row.covers(at)))
     value = if covering.last() is some(last) { last.value } else { none }
-    expect map.get(key, at, known_at) == value
-    expect map.corrections(key, at, known_at).map(made => row_of(key, made)) == covering
+    expect @map.get(key, @time_of(at), moment) == value
+    expect @map.corrections(key, @time_of(at), moment).map(made => fact_of(made)) == covering
   }
 
-  timeline = map.timeline(key, known_at).map(segment => {
+  timeline = @map.timeline(key, moment).map(segment => {
     Period { start, end } = segment.period
-    Row { key, value: some(segment.value), start, end, recorded: segment.recorded }
+    Fact<Value, Time, Known> { value: some(segment.value), start, end, recorded: segment.recorded }
   })
 
-  expect timeline == plain_timeline(known, horizon)
+  expect timeline == @facts(plain_timeline(known, horizon))
 }
 
-fn compare_all_keys(map: Numbers, model: Model, known_at: Int?) {
-  keys = [0, 1, 2]
-  for key in keys { compare(map, model, key, known_at, 10) }
-  expect map.keys(known_at) == keys.filter(key => not model.known(key, known_at).is_empty())
+// Tries every query, given that all the keys are below `key_count`.
+fn Trial.compare_all(self, key_count: Int, known_at: Int?) {
+  (keys, moment) = (List.filled_by(key_count, key => key), @moment(known_at))
+  for key in keys { @compare_key(key, known_at, 10) }
+  known = keys.map(key => @model.known(key, known_at))
+  expect @map.keys(moment) == keys.filter(key => not known[key].is_empty()).map(key => @key_of(key))
   for at in -1..=10 {
     held = keys.filter_map(key => {
-      last = try model.known(key, known_at).filter(row => row.covers(at)).last()
-      (key, try last.value)
+      last = try known[key].last_where(row => row.covers(at))
+      (@key_of(key), @value_of(try last.value))
     })
 
-    expect map.snapshot(at, known_at).map(((key, value)) => (key, Int(value))) == held
+    snapshot: List<(K, Value)> =
+      @map.snapshot(@time_of(at), moment).map(((key, value)) => (key, copy value))
+    expect snapshot == held
   }
 }
 
@@ -128,31 +205,40 @@ fn edit_of(small: SmallEdit) -> Edit {
   }
 }
 
-test "every query agrees with a scan, at every moment" (steps: List<Step>) {
-  var map = Numbers.new(), model = Model {}, now = 0
+fn Trial.try_steps(take self, steps: [Step]) {
+  var now = 0
   for step in steps {
     now += step.delay
     match step.call {
-      :single(small) => call(edit map, edit model, [edit_of(small)], now, is_batch: false)
-      :batch(batch) =>
-        call(edit map, edit model, batch.map(small => edit_of(small)), now, is_batch: true)
+      :single(small) => @call([edit_of(small)], now, is_batch: false)
+      :batch(batch) => @call(batch.map(small => edit_of(small)), now, is_batch: true)
     }
   }
 
-  compare_all_keys(map, model, none)
-  for known_at in Set.of(model.rows.flat_map(row => [row.recorded - 1, row.recorded])) {
-    compare_all_keys(map, model, known_at)
+  @compare_all(3, none)
+  for known_at in Set.of(@model.rows.flat_map(row => [row.recorded - 1, row.recorded])) {
+    @compare_all(3, known_at)
   }
 }
 
+test "every query agrees with a scan, at every moment" (steps: List<Step>) {
+  with_numbers().try_steps(steps)
+}
+
+test "so it does with text keys, dates and moments" (steps: List<Step>) {
+  with_dates().try_steps(steps)
+}
+
+test "so it does when all four types own memory" (steps: List<Step>) {
+  with_owners().try_steps(steps)
+}
+
 // Generated lists are short. Here the longest period sets how much of the past stays in view.
-test "a long history agrees with a scan" {
-  longest = each(1, 6, 150)
+fn Trial.try_long_history(take self, longest: Int) {
   horizon = 300
-  var map = Numbers.new(), model = Model {}, rng = random.new(u64(longest)), now = 0
-  var number = 0
+  var rng = random.new(u64(longest)), now = 0, number = 0
   while number < 1400 {
-    // A batch can end a run of the index in its middle, or several runs.
+    // Runs of the index can end in the middle of a batch.
     is_batch = rng.below(50) == 0
     var edits = List<Edit>()
     for _ in 0..(if is_batch { rng.below(20) } else { 1 }) {
@@ -165,9 +251,30 @@ test "a long history agrees with a scan" {
 
     now += rng.below(3)
     recorded = if rng.below(20) == 0 { now - 3 } else { now }
-    call(edit map, edit model, edits, recorded, is_batch)
+    @call(edits, recorded, is_batch)
   }
 
-  for known_at in 0..=now by 37 { compare(map, model, 0, known_at, horizon) }
-  compare(map, model, 0, none, horizon)
+  for known_at in 0..=now by 37 { @compare_key(0, known_at, horizon) }
+  @compare_key(0, none, horizon)
+}
+
+test "a long history agrees with a scan" { with_numbers().try_long_history(each(1, 6, 150)) }
+test "a long history of dates agrees with a scan" { with_dates().try_long_history(6) }
+
+test "a long history of types that own memory agrees with a scan" {
+  with_owners().try_long_history(6)
+}
+
+// The keys are kept in blocks of up to 512, so it takes this many to split some.
+test "a map with many keys agrees with a scan" {
+  key_count = 1200
+  var trial = with_dates(), rng = random.new(1)
+  for now in 0..2000 {
+    start = rng.below(6)
+    value: Int? = if rng.below(6) == 0 { none } else { now }
+    made = Edit { key: rng.below(key_count), value, start, end: start + 1 + rng.below(4) }
+    trial.call([made], now, is_batch: false)
+  }
+
+  trial.compare_all(key_count, each(some(900), none))
 }
