@@ -34,8 +34,11 @@ pub data Segment<Value: Owned, Time: Key + Ordered + Copy + Owned, Known: Key + 
   recorded: Known,
 }
 
-// The steps of a run of writes, which begins at the position `first`.
-type Summary<Time: Key + Ordered + Copy + Owned> { first: Size, steps: List<Step<Time>> }
+// No run is empty, so a search that skips one always gets nearer to the first write.
+type RunLength = Size where it > 0
+
+// The steps of a run of writes.
+type Summary<Time: Key + Ordered + Copy + Owned> { length: RunLength, steps: List<Step<Time>> }
   claim steps.is_ordered(@steps)
 
 pub type History<Value: Owned, Time: Key + Ordered + Copy + Owned, Known: Key + Ordered + Copy + Owned> {
@@ -47,12 +50,9 @@ pub type History<Value: Owned, Time: Key + Ordered + Copy + Owned, Known: Key + 
     every earlier in 0..later { @writes[earlier].recorded <= @writes[later].recorded }
   }
 
-  // Each summary agrees with the writes of its run.
-  claim @summaries.size * fan_out <= @writes.size
-  claim every number, summary in @summaries {
-    summary.first < (number + 1) * fan_out
-      and sums_up(summary.steps, @writes, summary.first, (number + 1) * fan_out)
-  }
+  // Every run has its summary.
+  claim @summaries.size == @writes.size / fan_out
+  claim are_summaries_of(@summaries, @writes)
 
 pub fn History.new() -> History<Value, Time, Known> { History { writes: [], summaries: [] } }
 
@@ -63,21 +63,25 @@ pub fn History.add(edit self, take write: Write<Value, Time, Known>) {
 
   @writes.push(write)
   count = @writes.size
-  if count == (@summaries.size + 1) * fan_out {
-    @summaries.push(@summarize(count, run_length(count)))
+  if count % fan_out == 0 {
+    length = run_length(count)
+    prove is_whole_runs(count - length, count) by { runs_nest(count) }
+    @summaries.push(Summary { length, steps: flatten(@writes, @summaries, count - length, count) })
   }
 }
 
 // Returns the largest power of `fan_out` that divides `count`.
-fn run_length(count: Size) -> Size {
+fn run_length(count: Size) -> RunLength {
   require count > 0
 
-  claim 1 <= result <= count
+  claim result <= count
+  claim result == run_ending(count)
 
   var length = 1, rest = count
   while rest % fan_out == 0 {
     decreases rest
     invariant length >= 1 and rest >= 1 and length * rest == count
+    invariant length * run_ending(rest) == run_ending(count)
 
     length *= fan_out
     rest /= fan_out
@@ -87,41 +91,45 @@ fn run_length(count: Size) -> Size {
 }
 
 // Returns the summary of the run that ends after `count` writes, if there is one.
-fn History.summary_ending(self, count: Size) -> read Summary<Time>? {
-  claim if result is some(summary) {
-    summary.first < count and sums_up(summary.steps, @writes, summary.first, count)
-  }
-
-  if count % fan_out == 0 { @summaries.get(count / fan_out - 1) } else { none }
+fn summary_ending<Time: Key + Ordered + Copy + Owned>(
+  summaries: [Summary<Time>],
+  count: Size,
+) -> read Summary<Time>? {
+  if count % fan_out == 0 { summaries.get(count / fan_out - 1) } else { none }
 }
 
-// Flattens the last `length` of the first `count` writes. The shortest runs come first, so the
-// long ones are copied only a few times.
-fn History.summarize(self, count: Size, length: Size) -> Summary<Time> {
-  proved require length <= count <= @writes.size
+// Returns the steps of the writes in `first..end`. The shortest runs come first, so the long ones
+// are copied only a few times. It isn't a method, since `add` calls it while a summary is missing.
+fn flatten<Value: Owned, Time: Key + Ordered + Copy + Owned, Known: Key + Ordered + Copy + Owned>(
+  writes: [Write<Value, Time, Known>],
+  summaries: [Summary<Time>],
+  first: Size,
+  end: Size,
+) -> List<Step<Time>> {
+  require first <= end <= writes.size
+  proved require are_summaries_of(summaries, writes), is_whole_runs(first, end)
 
   claim terminates
-  claim result.first <= count - length and sums_up(result.steps, @writes, result.first, count)
+  claim steps.is_ordered(result) and sums_up(result, writes, first, end)
 
-  var first = count, flat = List<Step<Time>>()
-  while first > count - length {
-    decreases first
+  var left: Int = end, flat = List<Step<Time>>()
+  while left > first {
+    decreases left
 
     // `flat` is always the steps of the writes that have been passed so far.
-    invariant 0 <= first <= count
-      and steps.is_ordered(flat)
-      and sums_up(flat, @writes, first, count)
+    invariant first <= left <= end
+    invariant steps.is_ordered(flat) and sums_up(flat, writes, left, end)
 
-    if @summary_ending(first) is some(summary) {
+    if summary_ending(summaries, left) is some(summary) {
       flat = steps.overlay(summary.steps, flat)
-      first = summary.first
+      left -= summary.length
     } else {
-      first -= 1
-      flat = steps.overlay(steps.of_period(@writes[first].period, first), flat)
+      left -= 1
+      flat = steps.overlay(steps.of_period(writes[left].period, left), flat)
     }
   }
 
-  Summary { first, steps: flat }
+  flat
 }
 
 // Returns how many writes were known. They're always the first ones.
@@ -141,20 +149,20 @@ pub fn History.known(self, known_at: Known?) -> [Write<Value, Time, Known>] {
 }
 
 // Returns the position of the last write that covers `at`, among the first `count`.
-fn History.find_winner(self, count: Int, at: Time) -> Int? {
-  proved require 0 <= count <= @writes.size
+fn History.find_winner(self, count: Size, at: Time) -> Int? {
+  require count <= @writes.size
 
   claim terminates
   claim is_winner(result, @writes, 0, count, at)
 
-  var left = count
+  var left: Int = count
   while left > 0 {
     decreases left
     invariant 0 <= left <= count and is_winner(none, @writes, left, count, at)
 
-    if @summary_ending(left) is some(summary) {
+    if summary_ending(@summaries, left) is some(summary) {
       if steps.winner_at(summary.steps, at) is some(position) { return position }
-      left = summary.first
+      left -= summary.length
     } else {
       left -= 1
       if @writes[left].period.covers(at) { return left }
@@ -192,7 +200,7 @@ pub fn History.corrections(
     )
 
     proof trail_gains_winner(@writes, position, count, at, known_at)
-    trail.push(@writes[position])
+    trail.push(@writes[..count][position])
     count = position
   }
 
@@ -209,7 +217,7 @@ pub fn History.timeline(self, known_at: Known?) -> List<Segment<Value, Time, Kno
   }
 
   count = @count_known(known_at)
-  flat = @summarize(count, count).steps
+  flat = flatten(@writes, @summaries, 0, count)
   var segments = List<Segment<Value, Time, Known>>()
   for at, step in flat {
     invariant are_apart(segments)
@@ -314,6 +322,54 @@ spec fn sums_up<Value: Owned, Time: Key + Ordered + Copy + Owned, Known: Key + O
 ) -> Bool {
   every time: Time {
     is_winner(steps.winner_of(flat, time), writes, first, end, time)
+  }
+}
+
+// How many writes are in the run that ends after `count` of them.
+spec fn run_ending(count: Int) -> Int {
+  claim result >= 1
+  claim count <= 0 or result <= count
+
+  if count <= 0 or count % fan_out != 0 { 1 } else { fan_out * run_ending(count / fan_out) }
+}
+
+// Whether no run that ends among the writes in `first..end` begins before them.
+spec fn is_whole_runs(first: Int, end: Int) -> Bool {
+  every count in first + 1..=end { first <= count - run_ending(count) }
+}
+
+// A run is made of whole shorter runs.
+proof fn runs_nest(count: Int) {
+  require count > 0
+
+  claim is_whole_runs(count - run_ending(count), count)
+
+  if count % fan_out == 0 {
+    runs_nest(count / fan_out)
+    prove every inner in count - run_ending(count) + 1..=count {
+      count - run_ending(count) <= inner - run_ending(inner)
+    } by {
+      if inner % fan_out == 0 {
+        prove count / fan_out - run_ending(count / fan_out)
+          <= inner / fan_out - run_ending(inner / fan_out)
+      }
+    }
+  }
+}
+
+// Whether each summary has the length of its run, and agrees with that run's writes.
+spec fn are_summaries_of<Value: Owned, Time: Key + Ordered + Copy + Owned, Known: Key + Ordered + Copy + Owned>(
+  summaries: [Summary<Time>],
+  writes: [Write<Value, Time, Known>],
+) -> Bool {
+  every number, summary in summaries {
+    summary.length == run_ending((number + 1) * fan_out)
+      and sums_up(
+        summary.steps,
+        writes,
+        (number + 1) * fan_out - summary.length,
+        (number + 1) * fan_out,
+      )
   }
 }
 

@@ -18,9 +18,9 @@ test "any prefix splits into at most 7 runs of each size" {
   for count in 0..=1100 {
     var left = count, runs = Map<Int, Int>()
     while left > 0 {
-      first = history.summary_ending(left)?.first else { left - 1 }
-      runs.increment(left - first)
-      left = first
+      length = summary_ending(history.summaries, left)?.length else 1
+      runs.increment(length)
+      left -= length
     }
 
     expect runs.all((length, number) => [1, 8, 64, 512].has(length) and number <= 7)
