@@ -12,6 +12,9 @@ import ./steps { Step }
 // A larger number saves memory, and gives each search more runs to try.
 const fan_out = 8
 
+// A Size has at most 19 digits in base 8, so there are at most that many sizes of run.
+const most_runs = 19 * (fan_out - 1)
+
 // One change to a key. A `value` of none withdraws the key's value over the period.
 pub data Write<Value: Owned, Time: Key + Ordered + Copy + Owned, Known: Key + Ordered + Copy + Owned> {
   value: Value?,
@@ -155,11 +158,18 @@ fn History.find_winner(self, count: Size, at: Time) -> Int? {
   claim terminates
   claim is_winner(result, @writes, 0, count, at)
 
+  // Each pass takes one run, and proved.stet gets its limit on a lookup's cost from this countdown.
+  // The limit can't be claimed here, since some types of time take any number of steps to compare.
+  proof runs_are_few(count)
+  spec var runs_left = most_runs
   var left: Int = count
   while left > 0 {
-    decreases left
+    decreases runs_left
     invariant 0 <= left <= count and is_winner(none, @writes, left, count, at)
+    invariant runs_in(left) <= runs_left
 
+    proof last_run_counts_once(left)
+    spec runs_left -= 1
     if summary_ending(@summaries, left) is some(summary) {
       if steps.winner_at(summary.steps, at) is some(position) { return position }
       left -= summary.length
@@ -331,6 +341,25 @@ spec fn run_ending(count: Int) -> Int {
   claim count <= 0 or result <= count
 
   if count <= 0 or count % fan_out != 0 { 1 } else { fan_out * run_ending(count / fan_out) }
+}
+
+// How many runs the first `count` writes split into, which is the sum of its digits in base 8.
+spec fn runs_in(count: Int) -> Int {
+  claim result >= 0
+
+  if count <= 0 { 0 } else { count % fan_out + runs_in(count / fan_out) }
+}
+
+proof fn runs_are_few(count: Size) {
+  claim runs_in(count) <= most_runs by { unfold runs_in(count) 20 }
+}
+
+proof fn last_run_counts_once(count: Int) {
+  require count > 0
+
+  claim runs_in(count - run_ending(count)) == runs_in(count) - 1
+
+  if count % fan_out == 0 { last_run_counts_once(count / fan_out) }
 }
 
 // Whether no run that ends among the writes in `first..end` begins before them.

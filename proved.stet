@@ -1,6 +1,7 @@
 // The laws that span several calls. This file is only here for its proofs, and the package's users
 // can't import it.
 
+import cost
 import ./bitemporal { BitemporalMap, Change, Period }
 
 pub type Numbers = BitemporalMap<Int, Int, Int, Int>
@@ -74,4 +75,14 @@ pub fn batch_spares_the_past(
   before = copy map
   map.write_all(changes, recorded) catch _ {}
   map.get(key, at, known_at) == before.get(key, at, known_at)
+}
+
+// However many keys and writes there are, a lookup goes through neither the other keys nor all of
+// its own key's writes. The limit allows a binary search of 64 steps in each of 133 runs.
+pub fn lookup_is_quick(map: Numbers, key: Int, at: Int, known_at: Int?) -> read Int? {
+  from map
+
+  claim cost.steps() <= 9000
+
+  map.get(key, at, known_at)
 }
