@@ -1,5 +1,5 @@
-// Times a million writes of each of three shapes, and checks the answers. A lookup that scanned a
-// key's history, or other keys, would take hours here.
+// Times a million writes of each of three shapes, and checks the answers. It's costs.py that checks
+// how the costs grow.
 
 import bitemporal { BitemporalMap, Period }
 import random
@@ -9,11 +9,28 @@ type Numbers = BitemporalMap<Int, Int, Int, Int>
 const size = 1_000_000
 
 data WrongAnswer { job: Text }
+data TooSlow { job: Text, done: Int }
 
 fn timed<E>(job: Str, work: fn() -> Bool fails E) fails E | WrongAnswer {
   start = Clock.monotonic()
   if not work() { fail WrongAnswer { job } }
   Console.print("{job}: {(Clock.monotonic() - start).ms()} ms")
+}
+
+// Lookups that scanned would take hours, so this gives up if they're some 20 times slower than
+// usual.
+fn timed_lookups(job: Str, is_right: fn() -> Bool) {
+  start = Clock.monotonic()
+  timed(job, () => {
+    for done in 0..size {
+      if not is_right() { return false }
+      if done % 1024 == 0 and Clock.monotonic() - start > 10s + 200us * done {
+        fail TooSlow { job, done }
+      }
+    }
+
+    true
+  })
 }
 
 // Write n goes to one key, at moment n, and covers only the time `time_of(n)`.
@@ -27,14 +44,9 @@ fn one_sensor(shape: Str, time_of: fn(Int) -> Int) {
     map.writes(0).size == size
   })
 
-  timed("{shape}, lookups", () => {
-    for _ in 0..size {
-      (n, known_at) = (rng.below(size), rng.below(size))
-      answer = map.get(0, time_of(n), known_at)
-      if (answer else -1) != (if n <= known_at { n } else { -1 }) { return false }
-    }
-
-    true
+  timed_lookups("{shape}, lookups", () => {
+    (n, known_at) = (rng.below(size), rng.below(size))
+    (map.get(0, time_of(n), known_at) else -1) == (if n <= known_at { n } else { -1 })
   })
 
   timed("{shape}, one timeline", () => map.timeline(0).size == size)
@@ -49,13 +61,9 @@ fn payroll() {
     map.keys().size == people
   })
 
-  timed("payroll, lookups", () => {
-    for _ in 0..size {
-      n = rng.below(size)
-      if map.get(n % people, at: 0, known_at: n) != n { return false }
-    }
-
-    true
+  timed_lookups("payroll, lookups", () => {
+    n = rng.below(size)
+    map.get(n % people, at: 0, known_at: n) == n
   })
 
   timed("payroll, every audit trail", () => {

@@ -1,0 +1,87 @@
+#!/usr/bin/env python3
+"""Checks that the costs grow as README.md says, with text for the keys and times.
+
+`stet eval --cost` counts work and doesn't time it, so the verdict is the same on every machine.
+Each call is tried on a small map and on one that's 64 times as large. Both sizes are one short of
+a power of 8, which leaves the index with the most runs.
+"""
+
+import json
+import subprocess
+import sys
+
+SMALL, LARGE = 8**3 - 1, 8**5 - 1
+
+# How much a cost may grow as log2 of the size goes from 9 to 15. A scan's would grow 64 times.
+LOG = 1.25 * 15 / 9
+LOG_SQUARED = 1.25 * (15 / 9) ** 2
+LINEAR = 1.25 * LARGE / SMALL
+N_LOG_N = LARGE / SMALL * LOG
+
+DEFINITIONS = [
+    "fn name(n: Int) -> Text { (500_000 + n).zero_pad(6) }",
+    "fn span(start: Int, end: Int) -> Period<Text> { Period.between(name(start), name(end)) }",
+]
+
+# The key and the period of write n. In every shape, just the first write covers time 0 for "a".
+SHAPES = {
+    "scattered periods": ('"a"', "span(2 * (n * 7919 % size), 2 * (n * 7919 % size) + 1)"),
+    "nested periods": ('"a"', "span(n, 2 * size - n)"),
+    "a key for each write": ('if n == 0 { "a" } else { name(n) }', "span(0, 1)"),
+    "one busy neighbor": ('if n == 0 { "a" } else { "b" }', "span(0, 1)"),
+}
+
+# Each of these has to be true, and its work can grow only so much.
+QUERIES = {
+    'map.get("a", name(0)) == 0': LOG_SQUARED,
+    'map.get("a", name(0), known_at: size - 9) == 0': LOG_SQUARED,
+    'map.get("a", name(0), known_at: 0) == 0': LOG_SQUARED,
+    'map.get("a", name(-1)) is none': LOG_SQUARED,
+    'map.get("c", name(0)) is none': LOG,
+    'map.corrections("a", name(0)).size == 1': LOG_SQUARED,
+    'map.corrections("a", name(size - 1)).size <= size': LINEAR * LOG_SQUARED,
+    'not map.timeline("a").is_empty()': LINEAR,
+}
+
+
+def measure(key, period, size):
+    """Returns the work and the memory of filling a map, and then the work of each query."""
+    fill = (
+        f"size = {size}; var map = BitemporalMap<Text, Int, Text, Int>.new(); "
+        f"for n in 0..size {{ map.set({key}, n, {period}, n) }}; map.latest_recorded == size - 1"
+    )
+    lines = DEFINITIONS + [fill] + ["  " + query for query in QUERIES]
+    run = subprocess.run(
+        ["stet", "eval", "bitemporal.stet", "--cost", "--json", "--for", "2m"],
+        input="\n".join(lines),
+        stdout=subprocess.PIPE,
+        text=True,
+    )
+    cases = []
+    for line in json.loads(run.stdout)["lines"][-1 - len(QUERIES) :]:
+        if [case["results"][-1:] for case in line["cases"]] != [["true"]]:
+            sys.exit(f"This didn't end with true: {line}")
+        cases.append(line["cases"][0])
+
+    # A query's count includes the filling that it continues from.
+    filled, *asked = cases
+    return [filled["work"], filled["peak_bytes"]] + [case["work"] - filled["work"] for case in asked]
+
+
+def main():
+    limits = {"the writes": N_LOG_N, "the memory": N_LOG_N, **QUERIES}
+    too_costly = 0
+    for shape, (key, period) in SHAPES.items():
+        print(f"With {shape}:")
+        costs = zip(measure(key, period, SMALL), measure(key, period, LARGE), strict=True)
+        for (job, limit), (small, large) in zip(limits.items(), costs, strict=True):
+            is_within = 0 < large <= small * limit
+            too_costly += not is_within
+            verdict = "ok" if is_within else "TOO COSTLY"
+            print(f"  {verdict}: {job}: {small} to {large}, of at most {small * limit:.0f}")
+
+    if too_costly:
+        sys.exit(f"{too_costly} costs grew faster than README.md says.")
+
+
+main()
