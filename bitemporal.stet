@@ -230,6 +230,8 @@ pub fn BitemporalMap.timeline(
     identical(history.shown_at(result, time), @answer(key, time, known_at))
   }
 
+  claim every segment in result { history.is_stretch(segment, @writes_to(key), known_at) }
+
   (@histories.get(key) else return []).timeline(known_at)
 }
 

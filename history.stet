@@ -114,6 +114,7 @@ fn flatten<Value: Owned, Time: Key + Ordered + Copy + Owned, Known: Key + Ordere
 
   claim terminates
   claim steps.is_ordered(result) and sums_up(result, writes, first, end)
+  claim steps.has_no_repeats(result)
 
   var left: Int = end, flat = List<Step<Time>>()
   while left > first {
@@ -122,6 +123,7 @@ fn flatten<Value: Owned, Time: Key + Ordered + Copy + Owned, Known: Key + Ordere
     // `flat` is always the steps of the writes that have been passed so far.
     invariant first <= left <= end
     invariant steps.is_ordered(flat) and sums_up(flat, writes, left, end)
+    invariant steps.has_no_repeats(flat)
 
     if summary_ending(summaries, left) is some(summary) {
       flat = steps.overlay(summary.steps, flat)
@@ -226,44 +228,51 @@ pub fn History.timeline(self, known_at: Known?) -> List<Segment<Value, Time, Kno
     identical(shown_at(result, time), scan(@writes, time, known_at))
   }
 
+  claim every segment in result { is_stretch(segment, @writes, known_at) }
+
   count = @count_known(known_at)
   flat = flatten(@writes, @summaries, 0, count)
+
+  // The index and a scan choose the same write.
+  prove every time: Time {
+    steps.winner_of(flat, time) == source(@writes, time, known_at)
+  } by {
+    winner_is_source(steps.winner_of(flat, time), @writes, count, time, known_at)
+  }
+
   var segments = List<Segment<Value, Time, Known>>()
   for at, step in flat {
     invariant are_apart(segments)
+    invariant every segment in segments { is_stretch(segment, @writes, known_at) }
     invariant every segment in segments {
       at == flat.size or (segment.period.end is some(end) and end <= flat[at].start)
     }
 
     invariant every time: Time {
-      identical(
-        shown_at(segments, time),
-        if at == flat.size or time < flat[at].start { scan(@writes, time, known_at) } else { none },
-      )
+      if at == flat.size or time < flat[at].start {
+        scan(@writes, time, known_at) is none or shown_at(segments, time) is not none
+      }
     }
 
-    prove every time: Time {
-      if step.start <= time and (at + 1 == flat.size or time < flat[at + 1].start) {
-        is_winner(step.winner, @writes, 0, count, time)
-      }
+    // This step's winner gives the answer until the next step starts, and not there.
+    proof steps.step_holds_until_next(flat, at)
+    prove source(@writes, step.start, known_at) == step.winner
+    prove if at + 1 < flat.size {
+      source(@writes, flat[at + 1].start, known_at) != step.winner
     } by {
-      steps.later_steps_are_ignored(flat, at + 1, time)
-    }
-
-    prove is_winner(step.winner, @writes, 0, count, step.start)
-    prove every time: Time {
-      if is_winner(step.winner, @writes, 0, count, time) {
-        identical(
-          scan(@writes, time, known_at),
-          if step.winner is some(position) { @writes[position].value } else { none },
-        )
-      }
+      steps.step_holds_until_next(flat, at + 1)
     }
 
     write = @writes[step.winner else continue]
     value = write.value else continue
     period = periods.of_bounds(step.start, flat.get(at + 1)?.start)
     segments.push(Segment { value, period, recorded: write.recorded })
+  }
+
+  prove every time: Time {
+    identical(shown_at(segments, time), scan(@writes, time, known_at))
+  } by {
+    stretches_show_answers(segments, @writes, time, known_at)
   }
 
   segments
@@ -279,8 +288,32 @@ pub spec fn scan<Value: Owned, Time: Key + Ordered + Copy + Owned, Known: Key + 
   at: Time,
   known_at: Known?,
 ) -> Value? {
-  last = try writes.find_last_where(write => write.applies(at, known_at))
-  writes[last].value
+  writes[try source(writes, at, known_at)].value
+}
+
+// The position of the write that a scan takes.
+pub spec fn source<Value: Owned, Time: Key + Ordered + Copy + Owned, Known: Key + Ordered + Copy + Owned>(
+  writes: [Write<Value, Time, Known>],
+  at: Time,
+  known_at: Known?,
+) -> Int? {
+  writes.find_last_where(write => write.applies(at, known_at))
+}
+
+// Whether one write gives the answer all through a segment, which has that write's value and
+// moment, and ends only where that write stops giving the answer.
+pub spec fn is_stretch<Value: Owned, Time: Key + Ordered + Copy + Owned, Known: Key + Ordered + Copy + Owned>(
+  segment: Segment<Value, Time, Known>,
+  writes: [Write<Value, Time, Known>],
+  known_at: Known?,
+) -> Bool {
+  position = source(writes, segment.period.start, known_at) else return false
+  identical(writes[position].value, some(segment.value))
+    and writes[position].recorded == segment.recorded
+    and (segment.period.end is not some(end) or source(writes, end, known_at) != position)
+    and every time: Time {
+      if segment.period.covers(time) { source(writes, time, known_at) == position }
+    }
 }
 
 // Whether each segment ends by the time that any later one starts.
@@ -399,6 +432,35 @@ spec fn are_summaries_of<Value: Owned, Time: Key + Ordered + Copy + Owned, Known
         (number + 1) * fan_out - summary.length,
         (number + 1) * fan_out,
       )
+  }
+}
+
+proof fn winner_is_source<Value: Owned, Time: Key + Ordered + Copy + Owned, Known: Key + Ordered + Copy + Owned>(
+  winner: Int?,
+  writes: [Write<Value, Time, Known>],
+  count: Int,
+  at: Time,
+  known_at: Known?,
+) {
+  require is_winner(winner, writes, 0, count, at)
+  require every position, write in writes { write.is_known(known_at) == (position < count) }
+
+  claim winner == source(writes, at, known_at)
+}
+
+proof fn stretches_show_answers<Value: Owned, Time: Key + Ordered + Copy + Owned, Known: Key + Ordered + Copy + Owned>(
+  segments: [Segment<Value, Time, Known>],
+  writes: [Write<Value, Time, Known>],
+  at: Time,
+  known_at: Known?,
+) {
+  require every segment in segments { is_stretch(segment, writes, known_at) }
+
+  claim shown_at(segments, at) is none
+    or identical(shown_at(segments, at), scan(writes, at, known_at))
+
+  if segments.size > 0 {
+    stretches_show_answers(segments[..segments.size - 1], writes, at, known_at)
   }
 }
 

@@ -40,7 +40,7 @@ pub fn overlay<Time: Key + Ordered + Copy + Owned>(
 ) -> List<Step<Time>> {
   proved require is_ordered(older), is_ordered(newer)
 
-  claim is_ordered(result)
+  claim is_ordered(result) and has_no_repeats(result)
   claim every time: Time {
     winner_of(result, time) == (winner_of(newer, time) else winner_of(older, time))
   }
@@ -51,7 +51,7 @@ pub fn overlay<Time: Key + Ordered + Copy + Owned>(
     invariant 0 <= older_done <= older.size and 0 <= newer_done <= newer.size
 
     // Every step that's done starts before any that's left, so `merged` stays in order.
-    invariant is_ordered(merged)
+    invariant is_ordered(merged) and has_no_repeats(merged)
     invariant precedes(merged, older, older_done) and precedes(merged, newer, newer_done)
     invariant precedes(older[..older_done], newer, newer_done)
     invariant precedes(newer[..newer_done], older, older_done)
@@ -87,6 +87,11 @@ pub spec fn is_ordered<Time: Key + Ordered + Copy + Owned>(steps: [Step<Time>]) 
   }
 }
 
+// Whether each step changes the winner.
+pub spec fn has_no_repeats<Time: Key + Ordered + Copy + Owned>(steps: [Step<Time>]) -> Bool {
+  every later in 1..steps.size { steps[later - 1].winner != steps[later].winner }
+}
+
 // What a list of steps means: the winner at a time is that of the last step that has begun.
 pub spec fn winner_of<Time: Key + Ordered + Copy + Owned>(steps: [Step<Time>], at: Time) -> Size? {
   last = try steps.last()
@@ -102,7 +107,7 @@ spec fn precedes<Time: Key + Ordered + Copy + Owned>(
   done.size == 0 or not 0 <= next < other.size or done[done.size - 1].start < other[next].start
 }
 
-pub proof fn later_steps_are_ignored<Time: Key + Ordered + Copy + Owned>(
+proof fn later_steps_are_ignored<Time: Key + Ordered + Copy + Owned>(
   steps: [Step<Time>],
   begun: Int,
   at: Time,
@@ -112,4 +117,19 @@ pub proof fn later_steps_are_ignored<Time: Key + Ordered + Copy + Owned>(
   claim winner_of(steps, at) == winner_of(steps[..begun], at)
 
   if begun < steps.size { later_steps_are_ignored(steps[..steps.size - 1], begun, at) }
+}
+
+pub proof fn step_holds_until_next<Time: Key + Ordered + Copy + Owned>(
+  steps: [Step<Time>],
+  at: Int,
+) {
+  require is_ordered(steps), 0 <= at < steps.size
+
+  claim every time: Time {
+    if steps[at].start <= time and (at + 1 == steps.size or time < steps[at + 1].start) {
+      winner_of(steps, time) == steps[at].winner
+    }
+  } by {
+    later_steps_are_ignored(steps, at + 1, time)
+  }
 }
