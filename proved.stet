@@ -1,8 +1,11 @@
 // The laws that span several calls. This file is only here for its proofs, and the package's users
 // can't import it.
 
+part proofs/past
+
 import cost
-import ./bitemporal { BitemporalMap, Change, Period }
+import ./history { are_apart, is_stretch, scan, shown_at, source }
+import ./bitemporal { BitemporalMap, Change, Period, Segment, Write }
 
 pub type Numbers = BitemporalMap<Int, Int, Int, Int>
 
@@ -20,21 +23,115 @@ fn attempt(edit map: Numbers, call: Call) -> Bool {
   true
 }
 
-// Once a moment is before the latest write, no calls of any kind change what it knew.
-pub fn past_is_final(edit map: Numbers, calls: [Call], key: Int, at: Int, known_at: Int) -> Bool {
+// Any call that writes.
+pub type Action = single(Call) | batch(List<Change<Int, Int, Int>>, Int)
+
+fn act(edit map: Numbers, action: Action, known_at: Int) {
+  claim if (old map).is_late(known_at) or known_at < moment_of(action) {
+    only_adds_after(map, old map, known_at)
+  }
+
+  claim if (old map).is_late(known_at) { map.is_late(known_at) }
+
+  match action {
+    :single(call) => _ = attempt(edit map, call)
+    :batch(changes, recorded) => map.write_all(changes, recorded) catch _ {}
+  }
+}
+
+spec fn moment_of(action: Action) -> Int {
+  match action {
+    :single(call) => call.recorded
+    :batch(_, recorded) => recorded
+  }
+}
+
+// No write or batch changes what any query reports for a moment before its own.
+pub fn writes_spare_the_past(
+  edit map: Numbers,
+  action: Action,
+  key: Int,
+  at: Int,
+  known_at: Int,
+) -> Bool {
+  proved require known_at < moment_of(action)
+
+  claim result
+
+  before = copy map
+  act(edit map, action, known_at)
+  report_the_same(map, before, key, at, known_at)
+}
+
+// Once a moment is before the latest write, no calls of any kind change what any query reports for
+// it.
+pub fn past_is_final(
+  edit map: Numbers,
+  actions: [Action],
+  key: Int,
+  at: Int,
+  known_at: Int,
+) -> Bool {
   require map.latest_recorded is some(latest) and known_at < latest
 
   claim result
 
   before = copy map
-  for call in calls {
-    invariant map.is_late(known_at)
-    invariant map.answer(key, at, known_at) == before.answer(key, at, known_at)
+  for action in actions {
+    invariant map.is_late(known_at) and only_adds_after(map, before, known_at)
 
-    _ = attempt(edit map, call)
+    act(edit map, action, known_at)
   }
 
+  report_the_same(map, before, key, at, known_at)
+}
+
+// Asks both maps every query.
+fn report_the_same(map: Numbers, before: Numbers, key: Int, at: Int, known_at: Int) -> Bool {
+  proved require only_adds_after(map, before, known_at)
+
+  claim result
+
+  (timeline, old_timeline) = (map.timeline(key, known_at), before.timeline(key, known_at))
+  prove timeline == old_timeline by {
+    timelines_agree(timeline, map.writes_to(key), old_timeline, before.writes_to(key), known_at)
+  }
+
+  (snapshot, old_snapshot) = (map.snapshot(at, known_at), before.snapshot(at, known_at))
+  prove every other: Int {
+    map.answer(other, at, known_at) == before.answer(other, at, known_at)
+  } by {
+    sources_agree(map.writes_to(other), before.writes_to(other), at, known_at)
+  }
+
+  prove snapshot == old_snapshot by { snapshots_agree(snapshot, old_snapshot) }
+
+  (keys, old_keys) = (map.keys(known_at), before.keys(known_at))
+  prove every other: Int { keys.has(other) == old_keys.has(other) }
+  prove keys == old_keys by { key_lists_agree(keys, old_keys) }
+
+  proof trails_agree(map.writes_to(key), before.writes_to(key), at, known_at)
   map.get(key, at, known_at) == before.get(key, at, known_at)
+    and map.writes(key, known_at) == before.writes(key, known_at)
+    and map.corrections(key, at, known_at) == before.corrections(key, at, known_at)
+    and timeline == old_timeline
+    and snapshot == old_snapshot
+    and keys == old_keys
+}
+
+// Whether `map` has all the writes of `before`, and any others were recorded after `moment`.
+spec fn only_adds_after(map: Numbers, before: Numbers, moment: Int) -> Bool {
+  every key: Int { extends(map.writes_to(key), before.writes_to(key), moment) }
+}
+
+spec fn extends(
+  writes: [Write<Int, Int, Int>],
+  before: [Write<Int, Int, Int>],
+  moment: Int,
+) -> Bool {
+  before.size <= writes.size
+    and identical(writes[..before.size], before)
+    and every added in before.size..writes.size { moment < writes[added].recorded }
 }
 
 // A write changes the answers for its own key and period, from its own moment on, and no others.
@@ -57,24 +154,6 @@ pub fn write_has_exact_reach(
   } else {
     map.get(key, at, known_at) == before.get(key, at, known_at)
   }
-}
-
-// A batch changes nothing that an earlier moment knew.
-pub fn batch_spares_the_past(
-  edit map: Numbers,
-  changes: List<Change<Int, Int, Int>>,
-  recorded: Int,
-  key: Int,
-  at: Int,
-  known_at: Int,
-) -> Bool {
-  require known_at < recorded
-
-  claim result
-
-  before = copy map
-  map.write_all(changes, recorded) catch _ {}
-  map.get(key, at, known_at) == before.get(key, at, known_at)
 }
 
 // However many keys and writes there are, a lookup goes through neither the other keys nor all of
