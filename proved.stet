@@ -5,7 +5,7 @@ part proofs/past
 
 import cost
 import ./history { are_apart, is_stretch, scan, shown_at, source }
-import ./bitemporal { BitemporalMap, Change, Period, Segment, Write }
+import ./bitemporal { BitemporalMap, Change, Period, Segment, Write, writes_among }
 
 pub type Numbers = BitemporalMap<Int, Int, Int, Int>
 
@@ -154,6 +154,27 @@ pub fn write_has_exact_reach(
   } else {
     map.get(key, at, known_at) == before.get(key, at, known_at)
   }
+}
+
+// A batch changes no answer outside the keys and periods of its changes.
+pub fn batch_stays_in_reach(
+  edit map: Numbers,
+  changes: List<Change<Int, Int, Int>>,
+  recorded: Int,
+  key: Int,
+  at: Int,
+  known_at: Int?,
+) -> Bool {
+  proved require every change in changes {
+    change.key != key or at < change.period.start or (change.period.end is some(end) and end <= at)
+  }
+
+  claim result
+
+  before = copy map
+  map.write_all(changes, recorded) catch _ {}
+  prove every write in writes_among(changes, key, recorded) { not write.period.covers(at) }
+  map.get(key, at, known_at) == before.get(key, at, known_at)
 }
 
 // However many keys and writes there are, a lookup goes through neither the other keys nor all of
