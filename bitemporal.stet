@@ -4,8 +4,9 @@
 // that was recorded. Every query takes a `known_at`, and sees only the writes that were recorded
 // at or before that moment. If it's left out, the query sees every write.
 
-// There's no `must only panic explicitly` here. A few guards follow only from the index's claims,
-// and the release of an importer with other types of time would be refused for them.
+// There's no `must only panic explicitly` here. Four guards follow only from the index's claims,
+// and the release of an importer with other types of time would be refused for them. So each query
+// claims that it never panics. A write can't, since a SortedMap panics at 2^48 keys.
 pub module
 
 import sorted { SortedMap }
@@ -61,6 +62,7 @@ pub fn BitemporalMap.set(
   take period: Period<Time>,
   recorded: Known,
 ) fails LateWrite<Known> {
+  claim terminates
   claim fails == (old self).is_late(recorded)
   claim if fails LateWrite(late) {
     late.recorded == recorded and late.latest == @latest_recorded
@@ -80,6 +82,7 @@ pub fn BitemporalMap.set(
 // Leaves `key` with no value over a period. It's kept as a write even if there was no value there.
 pub fn BitemporalMap.withdraw(edit self, key: K, take period: Period<Time>, recorded: Known)
     fails LateWrite<Known> {
+  claim terminates
   claim fails == (old self).is_late(recorded)
   claim if fails LateWrite(late) {
     late.recorded == recorded and late.latest == @latest_recorded
@@ -102,6 +105,7 @@ pub fn BitemporalMap.write_all(
   take changes: List<Change<K, Value, Time>>,
   recorded: Known,
 ) fails LateWrite<Known> {
+  claim terminates
   claim fails == (old self).is_late(recorded)
   claim if fails LateWrite(late) {
     late.recorded == recorded and late.latest == @latest_recorded
@@ -155,6 +159,8 @@ fn BitemporalMap.add(edit self, key: K, take write: Write<Value, Time, Known>) {
 pub fn BitemporalMap.get(self, key: K, at: Time, known_at: Known? = none) -> read Value? {
   from self
 
+  claim never panics
+  claim terminates
   claim identical(result, @answer(key, at, known_at))
 
   (try @histories.get(key)).get(at, known_at)
@@ -164,6 +170,8 @@ pub fn BitemporalMap.get(self, key: K, at: Time, known_at: Known? = none) -> rea
 pub fn BitemporalMap.snapshot(self, at: Time, known_at: Known? = none) -> List<(K, read Value)> {
   from self
 
+  claim never panics
+  claim terminates
   claim every later in 1..result.size { result[later - 1].0 < result[later].0 }
   claim every entry in result { identical(some(entry.1), @answer(entry.0, at, known_at)) }
   claim every key: K {
@@ -192,6 +200,8 @@ pub fn BitemporalMap.snapshot(self, at: Time, known_at: Known? = none) -> List<(
 
 // Returns the keys that any known write names, in order, even those that have been withdrawn.
 pub fn BitemporalMap.keys(self, known_at: Known? = none) -> List<K> {
+  claim never panics
+  claim terminates
   claim every later in 1..result.size { result[later - 1] < result[later] }
   claim every key: K {
     result.has(key) == @writes_to(key).any(write => write.is_known(known_at))
@@ -225,6 +235,8 @@ pub fn BitemporalMap.timeline(
 ) -> List<Segment<Value, Time, Known>> {
   from self
 
+  claim never panics
+  claim terminates
   claim history.are_apart(result)
   claim every time: Time {
     identical(history.shown_at(result, time), @answer(key, time, known_at))
@@ -245,6 +257,8 @@ pub fn BitemporalMap.corrections(
 ) -> List<read Write<Value, Time, Known>> {
   from self
 
+  claim never panics
+  claim terminates
   claim identical(result, @writes_to(key).filter(write => write.applies(at, known_at)))
 
   (@histories.get(key) else return []).corrections(at, known_at)
@@ -254,6 +268,8 @@ pub fn BitemporalMap.corrections(
 pub fn BitemporalMap.writes(self, key: K, known_at: Known? = none) -> [Write<Value, Time, Known>] {
   from self
 
+  claim never panics
+  claim terminates
   claim identical(result, @writes_to(key).filter(write => write.is_known(known_at)))
 
   (@histories.get(key) else return []).known(known_at)

@@ -62,6 +62,7 @@ pub fn History.new() -> History<Value, Time, Known> { History { writes: [], summ
 pub fn History.add(edit self, take write: Write<Value, Time, Known>) {
   proved require every earlier in @writes { earlier.recorded <= write.recorded }
 
+  claim never panics
   claim identical(@writes, old @writes + [old write])
 
   @writes.push(write)
