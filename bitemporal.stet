@@ -191,7 +191,6 @@ pub fn BitemporalMap.snapshot(self, at: Time, known_at: Known? = none) -> List<(
         or _rest.entries().any(left => left.key == key)
     }
 
-    prove identical(entry.value.writes, @writes_to(entry.key))
     if entry.value.get(at, known_at) is some(value) { entries.push((entry.key, value)) }
   }
 

@@ -1,7 +1,8 @@
 // A payroll office pays Ann for March, learns in April of a raise that was due since February, and
-// works out what she's owed.
+// works out what she's owed. It makes every call of the package, so that `stet prove` proves all of
+// the package's claims for text and dates too.
 
-import bitemporal { BitemporalMap, Period }
+import bitemporal { BitemporalMap, Change, Period }
 import time { Date }
 
 // Monthly salaries by name. Both timelines are in days here, though they can have different types.
@@ -36,6 +37,18 @@ fn print_audit_trail(salaries: Salaries, at: Date) {
   }
 }
 
+fn print_payroll(salaries: Salaries, payday: Date) {
+  Console.print("The payroll for {payday}:")
+  for (name, salary) in salaries.snapshot(payday) { Console.print("  {name}: {salary}") }
+}
+
+fn print_files(salaries: Salaries) {
+  Console.print("On file:")
+  for name in salaries.keys() {
+    Console.print("  {name}: {salaries.writes(name).size.with_noun("entry", "entries")}")
+  }
+}
+
 fn main() {
   var salaries = Salaries.new()
   salaries.set("Ann", 5000, Period.starting(date(1, 1)), recorded: date(1, 2))
@@ -48,6 +61,15 @@ fn main() {
   print_timeline(salaries, known_at: date(5, 25))
   print_back_pay(salaries, [1, 2, 3, 4])
   print_audit_trail(salaries, at: date(7, 25))
+
+  // Two people cover for her, and are entered together.
+  cover: List<Change<Text, Int, Date>> = [
+    Change { key: "Cy", value: 2000, period: unpaid_leave },
+    Change { key: "Bob", value: 3000, period: unpaid_leave },
+  ]
+  salaries.write_all(cover, recorded: date(5, 4))
+  print_payroll(salaries, date(7, 25))
+  print_files(salaries)
 
   // Nobody can pretend that the raise was known all along.
   salaries.set("Ann", 5500, Period.starting(date(2, 1)), recorded: date(2, 1)) catch late {

@@ -1,7 +1,7 @@
 // Times a million writes of each of three shapes, and checks the answers. It's costs.py that checks
 // how the costs grow.
 
-import bitemporal { BitemporalMap, Period }
+import bitemporal { BitemporalMap, Change, Period }
 import random
 
 type Numbers = BitemporalMap<Int, Int, Int, Int>
@@ -71,6 +71,20 @@ fn payroll() {
   })
 
   timed("payroll, one snapshot", () => map.snapshot(at: 0).size == people)
+
+  // Each person's last change is a withdrawal just if their number is odd.
+  changes = List.filled_by(size, n => Change<Int, Int, Int> {
+    key: n % people,
+    value: if n % 2 == 0 { n } else { none },
+    period: Period.starting(0),
+  })
+
+  timed("payroll, one batch of a million", () => {
+    map.write_all(changes, recorded: size)
+    map.snapshot(at: 0).size == people / 2
+      and map.snapshot(at: 0, known_at: size - 1).size == people
+      and map.get(0, at: 0) == size - people
+  })
 }
 
 fn main() {
