@@ -6,6 +6,8 @@
 // splits into at most 7 runs of each size, and a search goes through those, newest first, with a
 // binary search in each. A summary never changes once it's made.
 
+part proofs/history
+
 import ./period as periods { Period }
 import ./steps { Step }
 
@@ -339,144 +341,4 @@ pub spec fn shown_at<Value: Owned, Time: Key + Ordered + Copy + Owned, Known: Ke
   } else {
     shown_at(segments[..segments.size - 1], at)
   }
-}
-
-// Whether `winner` is the last position in `first..end` whose write covers the time.
-spec fn is_winner<Value: Owned, Time: Key + Ordered + Copy + Owned, Known: Key + Ordered + Copy + Owned>(
-  winner: Int?,
-  writes: [Write<Value, Time, Known>],
-  first: Int,
-  end: Int,
-  at: Time,
-) -> Bool {
-  0 <= first <= end <= writes.size and match winner {
-    some(position) => first <= position < end
-      and writes[position].period.covers(at)
-      and every later in position + 1..end { not writes[later].period.covers(at) }
-    none => every position in first..end { not writes[position].period.covers(at) }
-  }
-}
-
-// Whether `flat` names the right winner at every time, among the writes in `first..end`.
-spec fn sums_up<Value: Owned, Time: Key + Ordered + Copy + Owned, Known: Key + Ordered + Copy + Owned>(
-  flat: [Step<Time>],
-  writes: [Write<Value, Time, Known>],
-  first: Int,
-  end: Int,
-) -> Bool {
-  every time: Time {
-    is_winner(steps.winner_of(flat, time), writes, first, end, time)
-  }
-}
-
-// How many writes are in the run that ends after `count` of them.
-spec fn run_ending(count: Int) -> Int {
-  claim result >= 1
-  claim count <= 0 or result <= count
-
-  if count <= 0 or count % fan_out != 0 { 1 } else { fan_out * run_ending(count / fan_out) }
-}
-
-// How many runs the first `count` writes split into, which is the sum of its digits in base 8.
-spec fn runs_in(count: Int) -> Int {
-  claim result >= 0
-
-  if count <= 0 { 0 } else { count % fan_out + runs_in(count / fan_out) }
-}
-
-proof fn runs_are_few(count: Size) {
-  claim runs_in(count) <= most_runs by { unfold runs_in(count) 20 }
-}
-
-proof fn last_run_counts_once(count: Int) {
-  require count > 0
-
-  claim runs_in(count - run_ending(count)) == runs_in(count) - 1
-
-  if count % fan_out == 0 { last_run_counts_once(count / fan_out) }
-}
-
-// Whether no run that ends among the writes in `first..end` begins before them.
-spec fn is_whole_runs(first: Int, end: Int) -> Bool {
-  every count in first + 1..=end { first <= count - run_ending(count) }
-}
-
-// A run is made of whole shorter runs.
-proof fn runs_nest(count: Int) {
-  require count > 0
-
-  claim is_whole_runs(count - run_ending(count), count)
-
-  if count % fan_out == 0 {
-    runs_nest(count / fan_out)
-    prove every inner in count - run_ending(count) + 1..=count {
-      count - run_ending(count) <= inner - run_ending(inner)
-    } by {
-      if inner % fan_out == 0 {
-        prove count / fan_out - run_ending(count / fan_out)
-          <= inner / fan_out - run_ending(inner / fan_out)
-      }
-    }
-  }
-}
-
-// Whether each summary has the length of its run, and agrees with that run's writes.
-spec fn are_summaries_of<Value: Owned, Time: Key + Ordered + Copy + Owned, Known: Key + Ordered + Copy + Owned>(
-  summaries: [Summary<Time>],
-  writes: [Write<Value, Time, Known>],
-) -> Bool {
-  every number, summary in summaries {
-    summary.length == run_ending((number + 1) * fan_out)
-      and sums_up(
-        summary.steps,
-        writes,
-        (number + 1) * fan_out - summary.length,
-        (number + 1) * fan_out,
-      )
-  }
-}
-
-proof fn winner_is_source<Value: Owned, Time: Key + Ordered + Copy + Owned, Known: Key + Ordered + Copy + Owned>(
-  winner: Int?,
-  writes: [Write<Value, Time, Known>],
-  count: Int,
-  at: Time,
-  known_at: Known?,
-) {
-  require is_winner(winner, writes, 0, count, at)
-  require every position, write in writes { write.is_known(known_at) == (position < count) }
-
-  claim winner == source(writes, at, known_at)
-}
-
-proof fn stretches_show_answers<Value: Owned, Time: Key + Ordered + Copy + Owned, Known: Key + Ordered + Copy + Owned>(
-  segments: [Segment<Value, Time, Known>],
-  writes: [Write<Value, Time, Known>],
-  at: Time,
-  known_at: Known?,
-) {
-  require every segment in segments { is_stretch(segment, writes, known_at) }
-
-  claim shown_at(segments, at) is none
-    or identical(shown_at(segments, at), scan(writes, at, known_at))
-
-  if segments.size > 0 {
-    stretches_show_answers(segments[..segments.size - 1], writes, at, known_at)
-  }
-}
-
-// Moving back to the next winner adds just that write to an audit trail.
-proof fn trail_gains_winner<Value: Owned, Time: Key + Ordered + Copy + Owned, Known: Key + Ordered + Copy + Owned>(
-  writes: [Write<Value, Time, Known>],
-  position: Int,
-  count: Int,
-  at: Time,
-  known_at: Known?,
-) {
-  require is_winner(position, writes, 0, count, at), writes[position].is_known(known_at)
-
-  claim identical(
-    writes[position..].filter(write => write.applies(at, known_at)),
-    [writes[position]] + writes[count..].filter(write => write.applies(at, known_at)),
-  )
 }
