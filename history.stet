@@ -122,11 +122,12 @@ fn flatten<Value: Owned, Time: Key + Ordered + Copy + Owned, Known: Key + Ordere
   var left: Int = end, flat = List<Step<Time>>()
   while left > first {
     decreases left
+    invariant first <= left <= end
 
     // `flat` is always the steps of the writes that have been passed so far.
-    invariant first <= left <= end
-    invariant steps.is_ordered(flat) and sums_up(flat, writes, left, end)
-    invariant steps.has_no_repeats(flat)
+    invariant steps.is_ordered(flat)
+      and steps.has_no_repeats(flat)
+      and sums_up(flat, writes, left, end)
 
     if summary_ending(summaries, left) is some(summary) {
       flat = steps.overlay(summary.steps, flat)
@@ -208,7 +209,6 @@ pub fn History.corrections(
   var trail = List<read Write<Value, Time, Known>>(), count = @count_known(known_at)
   while @find_winner(count, at) is some(position) {
     decreases count
-    invariant 0 <= count <= @count_known(known_at)
     invariant identical(
       trail.reversed(),
       @writes[count..].filter(write => write.applies(at, known_at)),

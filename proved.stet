@@ -107,7 +107,6 @@ fn report_the_same(map: Numbers, before: Numbers, key: Int, at: Int, known_at: I
   prove snapshot == old_snapshot by { snapshots_agree(snapshot, old_snapshot) }
 
   (keys, old_keys) = (map.keys(known_at), before.keys(known_at))
-  prove every other: Int { keys.has(other) == old_keys.has(other) }
   prove keys == old_keys by { key_lists_agree(keys, old_keys) }
 
   proof trails_agree(map.writes_to(key), before.writes_to(key), at, known_at)

@@ -129,7 +129,5 @@ pub proof fn step_holds_until_next<Time: Key + Ordered + Copy + Owned>(
     if steps[at].start <= time and (at + 1 == steps.size or time < steps[at + 1].start) {
       winner_of(steps, time) == steps[at].winner
     }
-  } by {
-    later_steps_are_ignored(steps, at + 1, time)
   }
 }

@@ -45,9 +45,7 @@ spec fn runs_in(count: Int) -> Int {
   if count <= 0 { 0 } else { count % fan_out + runs_in(count / fan_out) }
 }
 
-proof fn runs_are_few(count: Size) {
-  claim runs_in(count) <= most_runs by { unfold runs_in(count) 20 }
-}
+proof fn runs_are_few(count: Size) { claim runs_in(count) <= most_runs }
 
 proof fn last_run_counts_once(count: Int) {
   require count > 0
@@ -68,17 +66,7 @@ proof fn runs_nest(count: Int) {
 
   claim is_whole_runs(count - run_ending(count), count)
 
-  if count % fan_out == 0 {
-    runs_nest(count / fan_out)
-    prove every inner in count - run_ending(count) + 1..=count {
-      count - run_ending(count) <= inner - run_ending(inner)
-    } by {
-      if inner % fan_out == 0 {
-        prove count / fan_out - run_ending(count / fan_out)
-          <= inner / fan_out - run_ending(inner / fan_out)
-      }
-    }
-  }
+  if count % fan_out == 0 { runs_nest(count / fan_out) }
 }
 
 // Whether each summary has the length of its run, and agrees with that run's writes.

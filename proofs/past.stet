@@ -78,14 +78,7 @@ proof fn timelines_agree(
 
   claim segments == old_segments
 
-  prove every time: Int {
-    source(writes, time, moment) == source(old_writes, time, moment)
-      and scan(writes, time, moment) == scan(old_writes, time, moment)
-  } by {
-    sources_agree(writes, old_writes, time, moment)
-  }
-
-  prove every segment in segments { is_stretch(segment, old_writes, moment) }
+  // The added writes give no answer at this moment, so both are timelines of the old writes.
   prove is_timeline(segments, old_writes, moment)
 
   timeline_is_unique(
@@ -117,7 +110,6 @@ proof fn timeline_is_unique(
     timeline_is_unique(segments, others, writes, moment, last)
     if last < segments.size { next_starts_by(segments, others, writes, moment, last) }
     if last < others.size { next_starts_by(others, segments, writes, moment, last) }
-    stretches_agree(segments[last], others[last], writes, moment)
   }
 }
 
@@ -136,8 +128,6 @@ proof fn next_starts_by(
   claim next < others.size and others[next].period.start <= segments[next].period.start
 
   start = segments[next].period.start
-  prove is_stretch(segments[next], writes, moment)
-  prove shown_at(others, start) is not none
   shown_is_covered(others, start)
 }
 
@@ -145,16 +135,4 @@ proof fn shown_is_covered(segments: [Segment<Int, Int, Int>], time: Int) {
   require shown_at(segments, time) is not none
 
   claim any segment in segments { segment.period.covers(time) }
-}
-
-proof fn stretches_agree(
-  segment: Segment<Int, Int, Int>,
-  other: Segment<Int, Int, Int>,
-  writes: [Write<Int, Int, Int>],
-  moment: Int,
-) {
-  require is_stretch(segment, writes, moment), is_stretch(other, writes, moment)
-  require segment.period.start == other.period.start
-
-  claim segment == other
 }
