@@ -60,12 +60,27 @@ test/large.stet times a million writes. On one machine, a write took 0.1 to 0.3 
 
 ## What's proved
 - `get` returns what a scan gives: the value of the last known write that covers the time.
-- A write or a batch is refused exactly when it's late, and then changes nothing. Otherwise it's added to its key's history, and every earlier write is kept.
-- No write or batch changes what `get` answers as known at an earlier moment. A write changes no answer outside its own key and period (proved.stet).
-- A timeline is in order, has no overlaps, and shows at every time just what `get` answers.
+- A write or a batch is refused exactly when it's late. It then changes nothing, and its `LateWrite` has the right two moments. Otherwise it's added to its key's history, and every earlier write is kept.
+- A timeline is in order, has no overlaps, and shows at every time just what `get` answers. One write gives the answer all through a segment. The segment has that write's `recorded`, and ends only where that write stops giving the answer.
 - `corrections` returns exactly the known writes that cover the time, and `writes` all the known ones, in the order written.
 - `snapshot` has exactly the keys and values that `get` would give, and `keys` exactly those with a known write. Both are in order.
+- Every write and query ends, and no query panics.
 
-The proofs are checked with Int for all four types, and those of the calls that the demo makes also with Text keys and Date times. They cover calls that return. Some index bounds are checked at run time.
+These laws are proved too, in proved.stet:
+- No write or batch changes what `get`, `timeline`, `corrections`, `writes`, `snapshot` or `keys` reports for a moment before its own. Once a later moment has been recorded, no series of calls does.
+- A write or a batch changes no answer of `get` outside its own keys and periods.
+- `get` takes at most 9,000 steps, however many keys and writes there are. So it scans neither the other keys nor a long history. A step is about one pass of a loop, in Stet's model of cost.
 
-These are only tested: each segment's `recorded`, that segments aren't split needlessly, the moments in a `LateWrite`, and the costs, including that a lookup searches only its own key. The tests also compare every query with a plain list of writes.
+**Where the proofs stop.** The first list is proved with Int for all four types, and again with Text keys, Int values and Date times, since the demo makes every call. The laws are proved only for Int. For other types, a claim on your own function has Stet prove the ones that it relies on. The proofs assume the claims of Stet's own libraries, and don't cover running out of memory.
+
+## What's only tested
+- **Other types.** Every query is compared with a plain list of writes, after single writes and batches. That's done with numbers, with text, dates and moments, and with tuples and lists.
+- **How the costs grow.** The proved limit is a fixed one, and only for `get`. test/costs.py counts the work of writes, lookups, audit trails and timelines, and the memory, at two sizes with Text keys and times. It fails if one grows faster than Costs says.
+- **How a period or a failure prints.**
+
+## What's checked at run time
+`stet add` reports 2 calls of `panic` and 4 unproved guards. No input should reach any of them:
+- The guards check three positions that come out of a key's index, and that a segment isn't empty. For the types above, they're proved never to fail. They stay in the code because Stet only removes a guard whose proof is short.
+- Both calls of `panic` are in Stet's SortedMap, which holds the keys. One is a check of its own, and the other is its limit of 2^48 keys. That's why a write isn't proved free of panics, though adding it to its key's history is.
+
+So a program that says `must terminate` or `must only panic explicitly` can use this package, and one that says `must not panic` is refused.
