@@ -162,6 +162,7 @@ pub fn BitemporalMap.get(self, key: K, at: Time, known_at: Known? = none) -> rea
   claim never panics
   claim terminates
   claim identical(result, @answer(key, at, known_at))
+  claim history.probes() <= history.most_probes(@writes_to(key).size)
 
   (try @histories.get(key)).get(at, known_at)
 }

@@ -14,9 +14,6 @@ import ./steps { Step }
 // A larger number saves memory, and gives each search more runs to try.
 const fan_out = 8
 
-// A Size has at most 19 digits in base 8, so there are at most that many sizes of run.
-const most_runs = 19 * (fan_out - 1)
-
 // One change to a key. A `value` of none withdraws the key's value over the period.
 pub data Write<Value: Owned, Time: Key + Ordered + Copy + Owned, Known: Key + Ordered + Copy + Owned> {
   value: Value?,
@@ -163,19 +160,17 @@ fn History.find_winner(self, count: Size, at: Time) -> Int? {
 
   claim terminates
   claim is_winner(result, @writes, 0, count, at)
+  claim probes() <= runs_in(count)
 
-  // Each pass takes one run, and proved.stet gets its limit on a lookup's cost from this countdown.
-  // The limit can't be claimed here, since some types of time take any number of steps to compare.
-  proof runs_are_few(count)
-  spec var runs_left = most_runs
   var left: Int = count
   while left > 0 {
-    decreases runs_left
+    decreases left
     invariant 0 <= left <= count and is_winner(none, @writes, left, count, at)
-    invariant runs_in(left) <= runs_left
+
+    // Each probe deals with one whole run.
+    invariant probes() + runs_in(left) <= runs_in(count)
 
     proof last_run_counts_once(left)
-    spec runs_left -= 1
     if summary_ending(@summaries, left) is some(summary) {
       if steps.winner_at(summary.steps, at) is some(position) { return position }
       left -= summary.length
@@ -192,7 +187,9 @@ pub fn History.get(self, at: Time, known_at: Known?) -> read Value? {
   from self
 
   claim identical(result, scan(@writes, at, known_at))
+  claim probes() <= most_probes(@writes.size)
 
+  proof runs_are_few(@count_known(known_at), @writes.size)
   try @writes[try @find_winner(@count_known(known_at), at)].value
 }
 
@@ -279,6 +276,16 @@ pub fn History.timeline(self, known_at: Known?) -> List<Segment<Value, Time, Kno
   }
 
   segments
+}
+
+// How many times this call has tested one write's period, or made a binary search of one summary.
+pub spec fn probes() -> Int { Period.covers.calls.size + steps.winner_at.calls.size }
+
+// The most probes that a lookup among `size` writes needs: 7 for each of its digits in base 8.
+pub spec fn most_probes(size: Int) -> Int {
+  claim result >= 0
+
+  if size <= 0 { 0 } else { 7 + most_probes(size / 8) }
 }
 
 pub spec fn Write.applies(self, at: Time, known_at: Known?) -> Bool {

@@ -3,7 +3,6 @@
 
 part proofs/past
 
-import cost
 import ./history { are_apart, is_stretch, scan, shown_at, source }
 import ./bitemporal { BitemporalMap, Change, Period, Segment, Write, writes_among }
 
@@ -174,14 +173,4 @@ pub fn batch_stays_in_reach(
   map.write_all(changes, recorded) catch _ {}
   prove every write in writes_among(changes, key, recorded) { not write.period.covers(at) }
   map.get(key, at, known_at) == before.get(key, at, known_at)
-}
-
-// However many keys and writes there are, a lookup goes through neither the other keys nor all of
-// its own key's writes. The limit allows a binary search of 64 steps in each of 133 runs.
-pub fn lookup_is_quick(map: Numbers, key: Int, at: Int, known_at: Int?) -> read Int? {
-  from map
-
-  claim cost.steps() <= 9000
-
-  map.get(key, at, known_at)
 }

@@ -45,7 +45,13 @@ spec fn runs_in(count: Int) -> Int {
   if count <= 0 { 0 } else { count % fan_out + runs_in(count / fan_out) }
 }
 
-proof fn runs_are_few(count: Size) { claim runs_in(count) <= most_runs }
+proof fn runs_are_few(count: Int, size: Int) {
+  require count <= size
+
+  claim runs_in(count) <= most_probes(size)
+
+  if count > 0 { runs_are_few(count / fan_out, size / fan_out) }
+}
 
 proof fn last_run_counts_once(count: Int) {
   require count > 0
