@@ -165,6 +165,8 @@ fn History.find_winner(self, count: Size, at: Time) -> Int? {
   var left: Int = count
   while left > 0 {
     decreases left
+
+    // None of the writes that have been passed covers the time.
     invariant 0 <= left <= count and is_winner(none, @writes, left, count, at)
 
     // Each probe deals with one whole run.

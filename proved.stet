@@ -99,8 +99,6 @@ fn report_the_same(map: Numbers, before: Numbers, key: Int, at: Int, known_at: I
   (snapshot, old_snapshot) = (map.snapshot(at, known_at), before.snapshot(at, known_at))
   prove every other: Int {
     map.answer(other, at, known_at) == before.answer(other, at, known_at)
-  } by {
-    sources_agree(map.writes_to(other), before.writes_to(other), at, known_at)
   }
 
   prove snapshot == old_snapshot by { snapshots_agree(snapshot, old_snapshot) }

@@ -3,18 +3,6 @@
 
 part of proved
 
-proof fn sources_agree(
-  writes: [Write<Int, Int, Int>],
-  before: [Write<Int, Int, Int>],
-  at: Int,
-  moment: Int,
-) {
-  require extends(writes, before, moment)
-
-  claim source(writes, at, moment) == source(before, at, moment)
-  claim scan(writes, at, moment) == scan(before, at, moment)
-}
-
 proof fn trails_agree(
   writes: [Write<Int, Int, Int>],
   before: [Write<Int, Int, Int>],
