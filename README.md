@@ -64,7 +64,7 @@ test/large.stet times a million writes. On one machine, a write took 0.1 to 0.3 
 - A timeline is in order, has no overlaps, and shows at every time just what `get` answers. One write gives the answer all through a segment. The segment has that write's `recorded`, and ends only where that write stops giving the answer.
 - `corrections` returns exactly the known writes that cover the time, and `writes` all the known ones, in the order written.
 - `snapshot` has exactly the keys and values that `get` would give, and `keys` exactly those with a known write. Both are in order.
-- `get` uses its key's index. For a key with n writes, it tests a period or searches a summary at most 7 times for each digit of n in base 8, which is 49 times for a million. Other keys' writes don't add to that.
+- `get` uses its key's index. For a key with n writes, it tests one write's period, or searches one part of the index, at most 7 times for each digit of n in base 8, which is 49 times for a million. Other keys' writes don't add to that.
 - Every write and query ends, and no query panics.
 
 These laws are proved too, in proved.stet:
@@ -75,7 +75,7 @@ These laws are proved too, in proved.stet:
 
 ## What's only tested
 - **Other types.** Every query is compared with a plain list of writes, after single writes and batches. That's done with numbers, with text, dates and moments, and with tuples and lists.
-- **How the costs grow.** The proof counts only those tests and searches. It leaves out the work inside a search, and that of finding the key and the known writes. test/costs.py counts all the work of writes, lookups, audit trails and timelines, and the memory, at two sizes with Text keys and times. It fails if one grows faster than Costs says, or if a lookup goes through other keys.
+- **How the costs grow.** The proof about `get` counts only its tests and searches. It leaves out the work inside a search, and that of finding the key and the known writes. test/costs.py counts all the work of writes, lookups, audit trails and timelines, and the memory, at two sizes with Text keys and times. It fails if one grows faster than Costs says, or if a lookup goes through other keys.
 - **How a period or a failure prints.**
 
 ## What's checked at run time
