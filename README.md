@@ -54,7 +54,7 @@ Every query sees the writes that were recorded at or before `known_at`. Leave th
 | `keys(known_at)` | Each key that has been written, in order, even if it was withdrawn. |
 
 ## Costs
-After finding its key, a lookup takes O(log² n) for a key with n writes, however their periods overlap. An audit trail takes that for each entry, and a timeline takes O(n). A write takes O(log n) amortized, since every 8th one adds to the key's index. Nothing is ever discarded. Each value is stored once, and the index takes up to O(n log n).
+After finding its key, a lookup takes O(log² n) for a key with n writes, however their periods overlap. An audit trail takes that for each entry, a timeline takes O(n), and `writes` takes O(log n). `snapshot` and `keys` make a lookup for every key that the map has. A write takes O(log n) amortized, since every 8th one adds to the key's index. Nothing is ever discarded. Each value is stored once, and the index takes up to O(n log n).
 
 test/large.stet times a million writes. On one machine, a write took 0.1 to 0.3 µs. A random lookup took 0.7 µs with the writes spread over 10,000 keys, and 4 to 11 µs with all of them on one key, where memory peaked at 360 MB.
 
@@ -75,7 +75,7 @@ These laws are proved too, in proved.stet:
 
 ## What's only tested
 - **Other types.** Every query is compared with a plain list of writes, after single writes and batches. That's done with numbers, with text, dates and moments, and with tuples and lists.
-- **How the costs grow.** The proof about `get` counts only its tests and searches. It leaves out the work inside a search, and that of finding the key and the known writes. test/costs.py counts all the work of writes, lookups, audit trails and timelines, and the memory, at two sizes with Text keys and times. It fails if one grows faster than Costs says, or if a lookup goes through other keys.
+- **How the costs grow.** The proof about `get` counts only its tests and searches. It leaves out the work inside a search, and that of finding the key and the known writes. test/costs.py counts all the work of every kind of write and query, and the memory, at two sizes with Text keys and times. It fails if one grows faster than Costs says, or if a lookup goes through other keys.
 - **How a period or a failure prints.**
 
 ## What's checked at run time

@@ -23,12 +23,19 @@ DEFINITIONS = [
     "fn span(start: Int, end: Int) -> Period<Text> { Period.between(name(start), name(end)) }",
 ]
 
-# The key and the period of write n. In every shape, just the first write covers time 0 for "a".
+# The three calls that write take turns, and write n is recorded at moment n.
+WRITE = (
+    "match n % 3 { 0 => map.set(key, n, period, n); 1 => map.withdraw(key, period, n); "
+    "else => map.write_all([Change { key, value: n, period }], n) }"
+)
+
+# The key and the period of write n, and how much a lookup of every key may grow. In every shape,
+# just the first write covers time 0 for "a".
 SHAPES = {
-    "scattered periods": ('"a"', "span(2 * (n * 7919 % size), 2 * (n * 7919 % size) + 1)"),
-    "nested periods": ('"a"', "span(n, 2 * size - n)"),
-    "a key for each write": ('if n == 0 { "a" } else { name(n) }', "span(0, 1)"),
-    "one busy neighbor": ('if n == 0 { "a" } else { "b" }', "span(0, 1)"),
+    "scattered periods": ('"a"', "span(n * 7919 % size * 2, n * 7919 % size * 2 + 1)", LOG_SQUARED),
+    "nested periods": ('"a"', "span(n, 2 * size - n)", LOG_SQUARED),
+    "a key for each write": ('if n == 0 { "a" } else { name(n) }', "span(0, 1)", LINEAR),
+    "one busy neighbor": ('if n == 0 { "a" } else { "b" }', "span(0, 1)", LOG_SQUARED),
 }
 
 # Each of these has to be true, and its work can grow only so much.
@@ -41,16 +48,22 @@ QUERIES = {
     'map.corrections("a", name(0)).size == 1': LOG_SQUARED,
     'map.corrections("a", name(size - 1)).size <= size': LINEAR * LOG_SQUARED,
     'not map.timeline("a").is_empty()': LINEAR,
+    'not map.writes("a", known_at: size - 9).is_empty()': LOG,
 }
+
+# These make one lookup for each key, so their limit depends on the shape.
+WALKS = ["not map.snapshot(name(0)).is_empty()", "not map.keys(known_at: size - 9).is_empty()"]
 
 
 def measure(key, period, size):
     """Returns the work and the memory of filling a map, and then the work of each query."""
     fill = (
         f"size = {size}; var map = BitemporalMap<Text, Int, Text, Int>.new(); "
-        f"for n in 0..size {{ map.set({key}, n, {period}, n) }}; map.latest_recorded == size - 1"
+        f"for n in 0..size {{ key: Text = {key}; period = {period}; {WRITE} }}; "
+        "map.latest_recorded == size - 1"
     )
-    lines = DEFINITIONS + [fill] + ["  " + query for query in QUERIES]
+    queries = [*QUERIES, *WALKS]
+    lines = DEFINITIONS + [fill] + ["  " + query for query in queries]
     run = subprocess.run(
         ["stet", "eval", "bitemporal.stet", "--cost", "--json", "--for", "2m"],
         input="\n".join(lines),
@@ -58,7 +71,7 @@ def measure(key, period, size):
         text=True,
     )
     cases = []
-    for line in json.loads(run.stdout)["lines"][-1 - len(QUERIES) :]:
+    for line in json.loads(run.stdout)["lines"][-1 - len(queries) :]:
         if [case["results"][-1:] for case in line["cases"]] != [["true"]]:
             sys.exit(f"This didn't end with true: {line}")
         cases.append(line["cases"][0])
@@ -69,10 +82,11 @@ def measure(key, period, size):
 
 
 def main():
-    limits = {"the writes": N_LOG_N, "the memory": N_LOG_N, **QUERIES}
     too_costly = 0
-    for shape, (key, period) in SHAPES.items():
+    for shape, (key, period, walk_limit) in SHAPES.items():
         print(f"With {shape}:")
+        limits = {"the writes": N_LOG_N, "the memory": N_LOG_N, **QUERIES}
+        limits.update({walk: walk_limit for walk in WALKS})
         costs = zip(measure(key, period, SMALL), measure(key, period, LARGE), strict=True)
         for (job, limit), (small, large) in zip(limits.items(), costs, strict=True):
             is_within = 0 < large <= small * limit
