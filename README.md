@@ -41,8 +41,12 @@ Values can be of any type that owns its data, and queries lend them without copy
 
 A write that's recorded before `latest_recorded`, the moment of the latest write to any key, fails with `LateWrite { recorded, latest }` and changes nothing. A write at that same moment is accepted, and wins over those before it. So what a moment knew is final **once a later moment has been recorded**.
 
+A refused write doesn't hand its value back. If the value can't be copied, compare your moment with `latest_recorded` first.
+
 ## Asking
-Every query sees the writes that were recorded at or before `known_at`. Leave that out to see them all.
+Every query sees the writes that were recorded at or before `known_at`. Leave that out, or pass none, to see them all.
+
+To repeat a query later and get the same answer, use a moment that's before `latest_recorded`. Don't use `latest_recorded` itself: more can be written at that moment, and on an empty map it's none, which sees every later write.
 
 | Call | What it returns |
 |-|-|
@@ -83,4 +87,4 @@ These laws are proved too, in proved.stet:
 - The guards check three positions that come out of a key's index, and that a segment isn't empty. For the types above, they're proved never to fail. They stay in the code because Stet only removes a guard whose proof is short.
 - Both calls of `panic` are in Stet's SortedMap, which holds the keys. One is a check of its own, and the other is its limit of 2^48 keys. That's why a write isn't proved free of panics, though adding it to its key's history is.
 
-So a program that says `must terminate` or `must only panic explicitly` can use this package, and one that says `must not panic` is refused.
+So a program that says `must terminate` or `must only panic explicitly` can use this package, and one that says `must not panic` is refused. Because of the guards, that's so even for a module that only calls `get`, `timeline`, `corrections` or `snapshot`.

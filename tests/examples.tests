@@ -99,6 +99,24 @@ test "of two writes at one moment, the second wins" {
   expect [3, 4, 5].map(at => salaries.get("ann", at, known_at: 20) else -1) == [5500, 5600, 5500]
 }
 
+test "what a moment knew can change until a later moment is recorded" {
+  var salaries = with_backdated_raise()
+  expect salaries.get("ann", at: 4, known_at: 25) == 5500
+  salaries.set("ann", 5600, Period.starting(3), recorded: 25)
+  expect salaries.get("ann", at: 4, known_at: 25) == 5600
+
+  salaries.set("bob", 4000, Period.starting(1), recorded: 26)
+  expect salaries.set("ann", 5700, Period.starting(3), recorded: 25) fails LateWrite { .. }
+  expect salaries.get("ann", at: 4, known_at: 25) == 5600
+}
+
+test "an empty map's latest_recorded, used as a known_at, sees every later write" {
+  var salaries = Salaries.new()
+  bookmark = salaries.latest_recorded
+  salaries.set("ann", 5000, Period.starting(1), recorded: 10)
+  expect bookmark is none and salaries.get("ann", at: 4, known_at: bookmark) == 5000
+}
+
 fn reshuffle() -> List<Change<Text, Int, Int>> {
   [
     Change { key: "bob", value: 4000, period: Period.starting(1) },
