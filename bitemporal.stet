@@ -26,18 +26,28 @@ pub data Change<K: Owned, Value: Owned, Time: Key + Ordered + Copy + Owned> {
   period: Period<Time>,
 }
 
-// A write was recorded before the map's latest one, so it would have changed what was known.
-pub data LateWrite<Known: Owned> { recorded: Known, latest: Known }
+// A write was recorded before the map's latest one, or at or before a closed moment, so it would
+// have changed what was known.
+pub data LateWrite<Known: Owned> {
+  recorded: Known,
+  latest: Known,            // The later of the closed moment and the latest write's.
+  is_closed: Bool = false,  // Whether `latest` is the closed moment, as it is if the two are equal.
+}
 
 LateWrite<Known: Owned + Shown> is Shown {
   fn text(self) -> Text {
-    "a write recorded at {@recorded} can't follow one recorded at {@latest}"
+    if @is_closed {
+      "a write recorded at {@recorded} is late, since the map is closed through {@latest}"
+    } else {
+      "a write recorded at {@recorded} can't follow one recorded at {@latest}"
+    }
   }
 }
 
 pub type BitemporalMap<K: Key + Ordered + Copy + Owned, Value: Owned, Time: Key + Ordered + Copy + Owned, Known: Key + Ordered + Copy + Owned> {
   histories: SortedMap<K, History<Value, Time, Known>>,
   pub readonly latest_recorded: Known?,  // This is none until the first write.
+  pub readonly latest_closed: Known?,    // This is none until the first closing.
 }
   claim @histories.is_valid()
   claim every key: K {
@@ -47,10 +57,10 @@ pub type BitemporalMap<K: Key + Ordered + Copy + Owned, Value: Owned, Time: Key 
   }
 
 pub fn BitemporalMap.new() -> BitemporalMap<K, Value, Time, Known> {
-  claim result.latest_recorded is none
+  claim result.latest_recorded is none and result.latest_closed is none
   claim every key: K { result.writes_to(key).size == 0 }
 
-  BitemporalMap { histories: SortedMap.new(), latest_recorded: none }
+  BitemporalMap { histories: SortedMap.new(), latest_recorded: none, latest_closed: none }
 }
 
 // Gives `key` a value over a period. Of two writes that are recorded at the same moment, the one
@@ -64,9 +74,8 @@ pub fn BitemporalMap.set(
 ) fails LateWrite<Known> {
   claim terminates
   claim fails == (old self).is_late(recorded)
-  claim if fails LateWrite(late) {
-    late.recorded == recorded and late.latest == @latest_recorded
-  }
+  claim if fails LateWrite(late) { late.recorded == recorded and @is_in_the_way(late) }
+  claim @latest_closed == old @latest_closed
 
   claim if fails {
     identical(self, old self)
@@ -84,9 +93,8 @@ pub fn BitemporalMap.withdraw(edit self, key: K, take period: Period<Time>, reco
     fails LateWrite<Known> {
   claim terminates
   claim fails == (old self).is_late(recorded)
-  claim if fails LateWrite(late) {
-    late.recorded == recorded and late.latest == @latest_recorded
-  }
+  claim if fails LateWrite(late) { late.recorded == recorded and @is_in_the_way(late) }
+  claim @latest_closed == old @latest_closed
 
   claim if fails {
     identical(self, old self)
@@ -107,9 +115,8 @@ pub fn BitemporalMap.write_all(
 ) fails LateWrite<Known> {
   claim terminates
   claim fails == (old self).is_late(recorded)
-  claim if fails LateWrite(late) {
-    late.recorded == recorded and late.latest == @latest_recorded
-  }
+  claim if fails LateWrite(late) { late.recorded == recorded and @is_in_the_way(late) }
+  claim @latest_closed == old @latest_closed
 
   claim if fails or (old changes).size == 0 {
     identical(self, old self)
@@ -128,6 +135,7 @@ pub fn BitemporalMap.write_all(
 
   @refuse_if_late(recorded)
   for done, change in take changes {
+    invariant @latest_closed == old @latest_closed
     invariant if done == 0 { identical(self, old self) } else { @latest_recorded == recorded }
     invariant every key: K {
       identical(
@@ -141,7 +149,31 @@ pub fn BitemporalMap.write_all(
   }
 }
 
+// Makes what was known at `moment` final, by refusing from now on every write that's recorded at or
+// before it. This can't be undone, and does nothing if that moment is closed already.
+pub fn BitemporalMap.close_through(edit self, moment: Known) {
+  claim never panics
+  claim terminates
+  claim if (old self).is_closed(moment) {
+    identical(self, old self)
+  } else {
+    @latest_closed == moment
+  }
+
+  claim @latest_recorded == old @latest_recorded
+  claim every key: K { identical(@writes_to(key), (old self).writes_to(key)) }
+
+  if @latest_closed is not some(closed) or closed < moment { @latest_closed = moment }
+}
+
 fn BitemporalMap.refuse_if_late(self, recorded: Known) fails LateWrite<Known> {
+  // If a write has followed the closed moment, the refusal names that write's moment instead.
+  if @latest_closed is some(closed)
+      and recorded <= closed
+      and (@latest_recorded is not some(latest) or latest <= closed) {
+    fail LateWrite { recorded, latest: closed, is_closed: true }
+  }
+
   if @latest_recorded is some(latest) and recorded < latest { fail LateWrite { recorded, latest } }
 }
 
@@ -149,6 +181,7 @@ fn BitemporalMap.add(edit self, key: K, take write: Write<Value, Time, Known>) {
   proved require not @is_late(write.recorded)
 
   claim @latest_recorded == old write.recorded and @has_added(old self, key, old write)
+  claim @latest_closed == old @latest_closed
 
   @latest_recorded = write.recorded
   @histories.get_or_insert(key, History.new()).add(write)
@@ -283,7 +316,21 @@ pub spec fn BitemporalMap.writes_to(self, key: K) -> [Write<Value, Time, Known>]
 }
 
 pub spec fn BitemporalMap.is_late(self, recorded: Known) -> Bool {
-  @latest_recorded is some(latest) and recorded < latest
+  (@latest_recorded is some(latest) and recorded < latest) or @is_closed(recorded)
+}
+
+pub spec fn BitemporalMap.is_closed(self, moment: Known) -> Bool {
+  @latest_closed is some(closed) and moment <= closed
+}
+
+// Whether a refusal names the later of the closed moment and the latest write's, and says which.
+pub spec fn BitemporalMap.is_in_the_way(self, late: LateWrite<Known>) -> Bool {
+  if late.is_closed {
+    late.latest == @latest_closed
+      and (@latest_recorded is not some(latest) or latest <= late.latest)
+  } else {
+    late.latest == @latest_recorded and not @is_closed(late.latest)
+  }
 }
 
 // Whether this map has all the writes of `before`, and just one more.

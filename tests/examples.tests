@@ -77,11 +77,13 @@ test "a late write is refused, even to another key" {
   expect salaries.set(key, 1, Period.starting(0), recorded: 19) fails LateWrite {
     recorded: 19,
     latest: 20,
+    is_closed: false,
   }
 
   expect salaries.withdraw(key, Period.starting(0), recorded: 19) fails LateWrite {
     recorded: 19,
     latest: 20,
+    is_closed: false,
   }
 
   expect salaries.get(key, at: 0) is none and salaries.get("ann", at: 4) == 5500
@@ -138,6 +140,7 @@ test "a late batch is refused whole" {
   expect salaries.write_all(each(reshuffle(), []), recorded: 19) fails LateWrite {
     recorded: 19,
     latest: 20,
+    is_closed: false,
   }
 
   expect salaries.keys() == ["ann"] and salaries.writes("ann").size == 2
