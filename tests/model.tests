@@ -8,7 +8,15 @@ import time { Date }
 data Edit { key: Int, value: Int?, start: Int, end: Int? }
 data Row { key: Int, value: Int?, start: Int, end: Int?, recorded: Int }
 
-type Model { rows: List<Row> = [] }
+type Model { rows: List<Row> = [], closings: List<Int> = [] }
+
+// If a write is late, returns the moment that's in its way, and whether that's a closed one.
+fn Model.obstacle(self, recorded: Int) -> (Int, Bool)? {
+  is_late = @rows.any(row => recorded < row.recorded) or @closings.any(closed => recorded <= closed)
+  if not is_late { return none }
+  latest = try (@rows.map(row => row.recorded) + @closings).max()
+  (latest, @closings.has(latest))
+}
 
 fn Model.known(self, key: Int, known_at: Int?) -> List<Row> {
   @rows.filter(row => row.key == key and row.recorded <= (known_at else Int.max_value()))
@@ -81,10 +89,11 @@ fn with_owners() -> Trial<(Int, Text), List<F64>, Text, (Int, Text)> {
 
 // Makes the same call on both, and expects the map to refuse it just when it's late.
 fn Trial.call(edit self, edits: [Edit], recorded: Int, is_batch: Bool) {
-  if @model.rows.last()?.recorded is some(latest) and recorded < latest {
+  if @model.obstacle(recorded) is some((latest, is_closed)) {
     expect @send(edits, recorded, is_batch) fails LateWrite(late)
       and late.recorded == @known_of(recorded)
       and late.latest == @known_of(latest)
+      and late.is_closed == is_closed
   } else {
     @send(edits, recorded, is_batch)
     for made in edits {
@@ -93,7 +102,18 @@ fn Trial.call(edit self, edits: [Edit], recorded: Int, is_batch: Bool) {
     }
   }
 
+  @compare_latest()
+}
+
+fn Trial.close_through(edit self, moment: Int) {
+  @map.close_through(@known_of(moment))
+  @model.closings.push(moment)
+  @compare_latest()
+}
+
+fn Trial.compare_latest(self) {
   expect @map.latest_recorded == @moment(@model.rows.last()?.recorded)
+  expect @map.latest_closed == @moment(@model.closings.max())
 }
 
 fn Trial.send(edit self, edits: [Edit], recorded: Int, is_batch: Bool) {
@@ -192,7 +212,8 @@ type Length = Int where 1 <= it <= 4
 type Delay = Int where -1 <= it <= 2
 data SmallEdit { is_other_key: Bool, value: Small?, start: Small, length: Length? }
 type Batch = List<SmallEdit> where it.size <= 10
-type Call = single(SmallEdit) | batch(Batch)
+type Offset = Int where -3 <= it <= 3
+type Call = single(SmallEdit) | batch(Batch) | close(Offset)
 data Step { call: Call, delay: Delay }
 
 fn edit_of(small: SmallEdit) -> Edit {
@@ -212,17 +233,21 @@ fn Trial.try_steps(take self, steps: [Step]) {
     match step.call {
       :single(small) => @call([edit_of(small)], now, is_batch: false)
       :batch(batch) => @call(batch.map(small => edit_of(small)), now, is_batch: true)
+      :close(offset) => @close_through(now + offset)
     }
   }
 
   @compare_all(3, none)
-  for known_at in Set.of(@model.rows.flat_map(row => [row.recorded - 1, row.recorded])) {
-    @compare_all(3, known_at)
-  }
+  moments = @model.rows.flat_map(row => [row.recorded - 1, row.recorded]) + @model.closings
+  for known_at in Set.of(moments) { @compare_all(3, known_at) }
 }
 
 test "every query agrees with a scan, at every moment" (steps: List<Step>) {
   with_numbers().try_steps(steps)
+}
+
+test "so it does on a map that's never closed" (steps: List<Step>) {
+  with_numbers().try_steps(steps.filter(step => step.call is not :close(_)))
 }
 
 test "so it does with text keys, dates and moments" (steps: List<Step>) {
