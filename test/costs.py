@@ -13,6 +13,7 @@ import sys
 SMALL, LARGE = 8**3 - 1, 8**5 - 1
 
 # How much a cost may grow as log2 of the size goes from 9 to 15. A scan's would grow 64 times.
+CONSTANT = 1
 LOG = 1.25 * 15 / 9
 LOG_SQUARED = 1.25 * (15 / 9) ** 2
 LINEAR = 1.25 * LARGE / SMALL
@@ -54,15 +55,19 @@ QUERIES = {
 # These make one lookup for each key, so their limit depends on the shape.
 WALKS = ["not map.snapshot(name(0)).is_empty()", "not map.keys(known_at: size - 9).is_empty()"]
 
+# This comes after the queries, since it changes the map. It closes moments before, at and after the
+# latest write.
+CLOSING = "for n in -9..=9 { map.close_through(size + n) }; map.latest_closed == size + 9"
+
 
 def measure(key, period, size):
-    """Returns the work and the memory of filling a map, and then the work of each query."""
+    """Returns the work and the memory of filling a map, and then the work of each other call."""
     fill = (
         f"size = {size}; var map = BitemporalMap<Text, Int, Text, Int>.new(); "
         f"for n in 0..size {{ key: Text = {key}; period = {period}; {WRITE} }}; "
         "map.latest_recorded == size - 1"
     )
-    queries = [*QUERIES, *WALKS]
+    queries = [*QUERIES, *WALKS, CLOSING]
     lines = DEFINITIONS + [fill] + ["  " + query for query in queries]
     run = subprocess.run(
         ["stet", "eval", "bitemporal.stet", "--cost", "--json", "--for", "2m"],
@@ -87,6 +92,7 @@ def main():
         print(f"With {shape}:")
         limits = {"the writes": N_LOG_N, "the memory": N_LOG_N, **QUERIES}
         limits.update({walk: walk_limit for walk in WALKS})
+        limits["closing"] = CONSTANT
         costs = zip(measure(key, period, SMALL), measure(key, period, LARGE), strict=True)
         for (job, limit), (small, large) in zip(limits.items(), costs, strict=True):
             is_within = 0 < large <= small * limit

@@ -85,6 +85,18 @@ fn payroll() {
       and map.snapshot(at: 0, known_at: size - 1).size == people
       and map.get(0, at: 0) == size - people
   })
+
+  timed("payroll, a million closings, each with a refused write", () => {
+    var refusals = 0
+    for moment in size..2 * size {
+      map.close_through(moment)
+      map.withdraw(0, Period.starting(0), recorded: moment) catch late {
+        if late.is_closed and late.latest == moment { refusals += 1 }
+      }
+    }
+
+    refusals == size and map.latest_recorded == size and map.get(0, at: 0) == size - people
+  })
 }
 
 fn main() {
