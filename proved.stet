@@ -22,11 +22,11 @@ fn attempt(edit map: Numbers, call: Call) -> Bool {
   true
 }
 
-// Any call that writes.
-pub type Action = single(Call) | batch(List<Change<Int, Int, Int>>, Int)
+// Any call that changes a map.
+pub type Action = single(Call) | batch(List<Change<Int, Int, Int>>, Int) | close(Int)
 
 fn act(edit map: Numbers, action: Action, known_at: Int) {
-  claim if (old map).is_late(known_at) or known_at < moment_of(action) {
+  claim if (old map).is_late(known_at) or is_all_after(action, known_at) {
     only_adds_after(map, old map, known_at)
   }
 
@@ -35,13 +35,16 @@ fn act(edit map: Numbers, action: Action, known_at: Int) {
   match action {
     :single(call) => _ = attempt(edit map, call)
     :batch(changes, recorded) => map.write_all(changes, recorded) catch _ {}
+    :close(moment) => map.close_through(moment)
   }
 }
 
-spec fn moment_of(action: Action) -> Int {
+// Whether all that an action records comes after `moment`. A closing records nothing.
+spec fn is_all_after(action: Action, moment: Int) -> Bool {
   match action {
-    :single(call) => call.recorded
-    :batch(_, recorded) => recorded
+    :single(call) => moment < call.recorded
+    :batch(_, recorded) => moment < recorded
+    :close(_) => true
   }
 }
 
@@ -53,7 +56,7 @@ pub fn writes_spare_the_past(
   at: Int,
   known_at: Int,
 ) -> Bool {
-  proved require known_at < moment_of(action)
+  proved require is_all_after(action, known_at)
 
   claim result
 
@@ -62,8 +65,8 @@ pub fn writes_spare_the_past(
   report_the_same(map, before, key, at, known_at)
 }
 
-// Once a moment is before the latest write, no calls of any kind change what any query reports for
-// it.
+// Once a moment is closed or before the latest write, no calls of any kind change what any query
+// reports for it.
 pub fn past_is_final(
   edit map: Numbers,
   actions: [Action],
@@ -71,7 +74,8 @@ pub fn past_is_final(
   at: Int,
   known_at: Int,
 ) -> Bool {
-  require map.latest_recorded is some(latest) and known_at < latest
+  proved require (map.latest_recorded is some(latest) and known_at < latest)
+    or (map.latest_closed is some(closed) and known_at <= closed)
 
   claim result
 
@@ -85,8 +89,40 @@ pub fn past_is_final(
   report_the_same(map, before, key, at, known_at)
 }
 
+// So closing a moment makes it final, along with every earlier one.
+pub fn closed_moment_is_final(
+  edit map: Numbers,
+  closed: Int,
+  actions: [Action],
+  key: Int,
+  at: Int,
+  known_at: Int,
+) -> Bool {
+  proved require known_at <= closed
+
+  claim result
+
+  map.close_through(closed)
+  past_is_final(edit map, actions, key, at, known_at)
+}
+
+// Closing changes no query's answer, whatever the moment.
+pub fn closing_changes_no_answer(
+  edit map: Numbers,
+  closed: Int,
+  key: Int,
+  at: Int,
+  known_at: Int?,
+) -> Bool {
+  claim result
+
+  before = copy map
+  map.close_through(closed)
+  report_the_same(map, before, key, at, known_at)
+}
+
 // Asks both maps every query.
-fn report_the_same(map: Numbers, before: Numbers, key: Int, at: Int, known_at: Int) -> Bool {
+fn report_the_same(map: Numbers, before: Numbers, key: Int, at: Int, known_at: Int?) -> Bool {
   proved require only_adds_after(map, before, known_at)
 
   claim result
@@ -115,19 +151,22 @@ fn report_the_same(map: Numbers, before: Numbers, key: Int, at: Int, known_at: I
     and keys == old_keys
 }
 
-// Whether `map` has all the writes of `before`, and any others were recorded after `moment`.
-spec fn only_adds_after(map: Numbers, before: Numbers, moment: Int) -> Bool {
+// Whether `map` has all the writes of `before`, and any others were recorded after `moment`. If
+// that's none, there are no others.
+spec fn only_adds_after(map: Numbers, before: Numbers, moment: Int?) -> Bool {
   every key: Int { extends(map.writes_to(key), before.writes_to(key), moment) }
 }
 
 spec fn extends(
   writes: [Write<Int, Int, Int>],
   before: [Write<Int, Int, Int>],
-  moment: Int,
+  moment: Int?,
 ) -> Bool {
   before.size <= writes.size
     and identical(writes[..before.size], before)
-    and every added in before.size..writes.size { moment < writes[added].recorded }
+    and every added in before.size..writes.size {
+      moment is some(known) and known < writes[added].recorded
+    }
 }
 
 // A write changes the answers for its own key and period, from its own moment on, and no others.

@@ -7,7 +7,7 @@ proof fn trails_agree(
   writes: [Write<Int, Int, Int>],
   before: [Write<Int, Int, Int>],
   at: Int,
-  moment: Int,
+  moment: Int?,
 ) {
   require extends(writes, before, moment)
 
@@ -45,7 +45,7 @@ proof fn snapshots_agree(entries: [(Int, read Int)], others: [(Int, read Int)]) 
 spec fn is_timeline(
   segments: [Segment<Int, Int, Int>],
   writes: [Write<Int, Int, Int>],
-  moment: Int,
+  moment: Int?,
 ) -> Bool {
   are_apart(segments)
     and every segment in segments { is_stretch(segment, writes, moment) }
@@ -59,7 +59,7 @@ proof fn timelines_agree(
   writes: [Write<Int, Int, Int>],
   old_segments: [Segment<Int, Int, Int>],
   old_writes: [Write<Int, Int, Int>],
-  moment: Int,
+  moment: Int?,
 ) {
   require is_timeline(segments, writes, moment), is_timeline(old_segments, old_writes, moment)
   require extends(writes, old_writes, moment)
@@ -83,7 +83,7 @@ proof fn timeline_is_unique(
   segments: [Segment<Int, Int, Int>],
   others: [Segment<Int, Int, Int>],
   writes: [Write<Int, Int, Int>],
-  moment: Int,
+  moment: Int?,
   count: Int,
 ) {
   require is_timeline(segments, writes, moment), is_timeline(others, writes, moment)
@@ -106,7 +106,7 @@ proof fn next_starts_by(
   segments: [Segment<Int, Int, Int>],
   others: [Segment<Int, Int, Int>],
   writes: [Write<Int, Int, Int>],
-  moment: Int,
+  moment: Int?,
   next: Int,
 ) {
   require is_timeline(segments, writes, moment), is_timeline(others, writes, moment)
