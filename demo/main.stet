@@ -39,7 +39,15 @@ fn print_audit_trail(salaries: Salaries, at: Date) {
 
 fn print_payroll(salaries: Salaries, payday: Date) {
   Console.print("The payroll for {payday}:")
-  for (name, salary) in salaries.snapshot(payday) { Console.print("  {name}: {salary}") }
+  for (name, salary) in salaries.snapshot(payday, known_at: payday) {
+    Console.print("  {name}: {salary}")
+  }
+}
+
+// Closing payday first means that the run can always be repeated.
+fn run_payroll(edit salaries: Salaries, payday: Date) {
+  salaries.close_through(payday)
+  print_payroll(salaries, payday)
 }
 
 fn print_files(salaries: Salaries) {
@@ -68,11 +76,20 @@ fn main() {
     Change { key: "Bob", value: 3000, period: unpaid_leave },
   ]
   salaries.write_all(cover, recorded: date(5, 4))
-  print_payroll(salaries, date(7, 25))
   print_files(salaries)
 
   // Nobody can pretend that the raise was known all along.
   salaries.set("Ann", 5500, Period.starting(date(2, 1)), recorded: date(2, 1)) catch late {
     Console.print("Refused: {late}")
   }
+
+  // Bob's pay turns out to be wrong. The correction has to be recorded after the run, so it doesn't
+  // change what that run shows.
+  run_payroll(edit salaries, date(7, 25))
+  salaries.set("Bob", 3100, unpaid_leave, recorded: date(7, 22)) catch late {
+    Console.print("Refused: {late}")
+  }
+
+  salaries.set("Bob", 3100, unpaid_leave, recorded: date(7, 26))
+  print_payroll(salaries, date(7, 25))
 }

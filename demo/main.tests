@@ -1,6 +1,6 @@
 import system { FakeLog, FakeStdout }
 
-test "the demo finds Ann's back pay, and refuses to rewrite the past" {
+test "the demo finds Ann's back pay, refuses to rewrite the past, and repeats a closed pay run" {
   var stdout = FakeStdout.new()
   code = with Console = edit stdout, Log = FakeLog.new() { main() }
   expect code == 0
@@ -20,13 +20,17 @@ test "the demo finds Ann's back pay, and refuses to rewrite the past" {
     "  on 2026-01-02, set to 5000 from 2026-01-01 on",
     "  on 2026-04-10, set to 5500 from 2026-02-01 on",
     "  on 2026-05-04, withdrawn from 2026-07-01 until 2026-08-01",
-    "The payroll for 2026-07-25:",
-    "  Bob: 3000",
-    "  Cy: 2000",
     "On file:",
     "  Ann: 3 entries",
     "  Bob: 1 entry",
     "  Cy: 1 entry",
     "Refused: a write recorded at 2026-02-01 can't follow one recorded at 2026-05-04",
+    "The payroll for 2026-07-25:",
+    "  Bob: 3000",
+    "  Cy: 2000",
+    "Refused: a write recorded at 2026-07-22 is late, since the map is closed through 2026-07-25",
+    "The payroll for 2026-07-25:",
+    "  Bob: 3000",
+    "  Cy: 2000",
   ]
 }
