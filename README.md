@@ -11,6 +11,7 @@ fn main() {
   var salaries = BitemporalMap<Text, Int, Int, Int>.new()
   salaries.set("Ann", 5000, Period.starting(1), recorded: 10)
   salaries.set("Ann", 5500, Period.starting(3), recorded: 20)  // A raise, backdated to month 3.
+  salaries.close_through(25)  // What was known at 25, or earlier, is now final.
   salaries.withdraw("Ann", Period.between(7, 8), recorded: 30)
 
   if salaries.get("Ann", at: 4, known_at: 15) is some(paid) { Console.print("paid {paid}") }
@@ -39,14 +40,32 @@ Values can be of any type that owns its data, and queries lend them without copy
 | `withdraw(key, period, recorded)` | Leaves the key with no value over the period. |
 | `write_all(changes, recorded)` | Makes a list of `Change { key, value, period }` in order, all or none. A `value` of none withdraws. |
 
-A write that's recorded before `latest_recorded`, the moment of the latest write to any key, fails with `LateWrite { recorded, latest }` and changes nothing. A write at that same moment is accepted, and wins over those before it. So what a moment knew is final **once a later moment has been recorded**.
+A write is late if it's recorded before `latest_recorded`, the moment of the latest write to any key, or at or before `latest_closed` (see below). It then fails with `LateWrite { recorded, latest, is_closed }` and changes nothing. `latest` is the later of those two moments. `is_closed` says whether it's the closed one, as it is if they're equal. A write at the same moment as the latest one is accepted unless that moment is closed, and wins over those before it.
 
-A refused write doesn't hand its value back. If the value can't be copied, compare your moment with `latest_recorded` first.
+A refused write doesn't hand its value back. If the value can't be copied, first check that your moment is at or after `latest_recorded`, and after `latest_closed`. One that's none is never in the way.
+
+**Take recording and closing moments from a clock, or check them against one.** The map takes them on trust, however far ahead, and neither can be undone. One mistyped year, such as 2072 for 2027, blocks every write to every key until then.
+
+## Making a report repeatable
+What a moment knew can change until you close it, or record a later one. So close the moment first, run the report as known at it, and keep that moment with the report.
+
+```stet
+salaries.close_through(35)
+bookmark = salaries.latest_closed  // This is 35, unless a later moment was closed already.
+payroll = salaries.snapshot(at: 4, known_at: bookmark)  // This will always give the same answer.
+```
+
+| Call | What it does |
+|-|-|
+| `close_through(moment)` | From now on, refuses every write, withdrawal or batch that's recorded at or before the moment, even an empty batch. It always succeeds, for any moment. Closing the same or an earlier moment again changes nothing. |
+| `latest_closed` | The latest closed moment, or none until the first closing. |
+
+Closing is no write. It changes no answer, and leaves `latest_recorded` as it was. A correction can still be about any time, so long as it's recorded after the closed moment.
+
+Read the bookmark after you close, since a `known_at` of none sees every later write. Don't use `latest_recorded` as one: more can be written at that moment, and on an empty map it's none.
 
 ## Asking
 Every query sees the writes that were recorded at or before `known_at`. Leave that out, or pass none, to see them all.
-
-To repeat a query later and get the same answer, use a moment that's before `latest_recorded`. Don't use `latest_recorded` itself: more can be written at that moment, and on an empty map it's none, which sees every later write.
 
 | Call | What it returns |
 |-|-|
@@ -58,28 +77,31 @@ To repeat a query later and get the same answer, use a moment that's before `lat
 | `keys(known_at)` | Each key that has been written, in order, even if it was withdrawn. |
 
 ## Costs
-After finding its key, a lookup takes O(log² n) for a key with n writes, however their periods overlap. An audit trail takes that for each entry, a timeline takes O(n), and `writes` takes O(log n). `snapshot` and `keys` make a lookup for every key that the map has. A write takes O(log n) amortized, since every 8th one adds to the key's index. Nothing is ever discarded. Each value is stored once, and the index takes up to O(n log n).
+After finding its key, a lookup takes O(log² n) for a key with n writes, however their periods overlap. An audit trail takes that for each entry, a timeline takes O(n), and `writes` takes O(log n). `snapshot` and `keys` make a lookup for every key that the map has. A write takes O(log n) amortized, since every 8th one adds to the key's index. Closing takes O(1), and keeps just one moment. Nothing is ever discarded. Each value is stored once, and the index takes up to O(n log n).
 
 test/large.stet times a million writes. On one machine, a write took 0.1 to 0.3 µs. A random lookup took 0.7 µs with the writes spread over 10,000 keys, and 4 to 11 µs with all of them on one key, where memory peaked at 360 MB.
 
 ## What's proved
 - `get` returns what a scan gives: the value of the last known write that covers the time.
-- A write or a batch is refused exactly when it's late. It then changes nothing, and its `LateWrite` has the right two moments. Otherwise it's added to its key's history, and every earlier write is kept.
+- A write or a batch is refused exactly when it's late. It then changes nothing, and its `LateWrite` has the right two moments and says whether a closing was in its way. Otherwise it's added to its key's history, and every earlier write is kept.
+- `latest_closed` starts as none, and is then the latest moment that has been closed. No write changes it. Closing leaves every key's writes and `latest_recorded` as they were.
 - A timeline is in order, has no overlaps, and shows at every time just what `get` answers. One write gives the answer all through a segment. The segment has that write's `recorded`, and ends only where that write stops giving the answer.
 - `corrections` returns exactly the known writes that cover the time, and `writes` all the known ones, in the order written.
 - `snapshot` has exactly the keys and values that `get` would give, and `keys` exactly those with a known write. Both are in order.
 - `get` uses its key's index. For a key with n writes, it tests one write's period, or searches one part of the index, at most 7 times for each digit of n in base 8, which is 49 times for a million. Other keys' writes don't add to that.
-- Every write and query ends, and no query panics.
+- Every write, closing and query ends, and no closing or query panics.
 
 These laws are proved too, in proved.stet:
 - No write or batch changes what `get`, `timeline`, `corrections`, `writes`, `snapshot` or `keys` reports for a moment before its own. Once a later moment has been recorded, no series of calls does.
+- Once a moment is closed, no series of calls changes what any of those queries reports as known at that moment or an earlier one.
+- Closing changes no answer of any of them, with or without a `known_at`.
 - A write or a batch changes no answer of `get` outside its own keys and periods.
 
 **Where the proofs stop.** The first list is proved with Int for all four types, and again with Text keys, Int values and Date times, since the demo makes every call. The laws are proved only for Int. For other types, a claim on your own function has Stet prove the ones that it relies on. The proofs assume the claims of Stet's own libraries, and don't cover running out of memory.
 
 ## What's only tested
-- **Other types.** Every query is compared with a plain list of writes, after single writes and batches. That's done with numbers, with text, dates and moments, and with tuples and lists.
-- **How the costs grow.** The proof about `get` counts only its tests and searches. It leaves out the work inside a search, and that of finding the key and the known writes. test/costs.py counts all the work of every kind of write and query, and the memory, at two sizes with Text keys and times. It fails if one grows faster than Costs says, or if a lookup goes through other keys.
+- **Other types.** Every query is compared with a plain list of writes, after single writes, batches and closings. That's done with numbers, with text, dates and moments, and with tuples and lists.
+- **How the costs grow.** The proof about `get` counts only its tests and searches. It leaves out the work inside a search, and that of finding the key and the known writes. test/costs.py counts all the work of closing and of every kind of write and query, and the memory that writes take, at two sizes with Text keys and times. It fails if one grows faster than Costs says, or if a lookup goes through other keys.
 - **How a period or a failure prints.**
 
 ## What's checked at run time
