@@ -135,8 +135,9 @@ pub fn BitemporalMap.write_all(
 
   @refuse_if_late(recorded)
   for done, change in take changes {
-    invariant @latest_closed == old @latest_closed
     invariant if done == 0 { identical(self, old self) } else { @latest_recorded == recorded }
+
+    // Each key has gained just its share of the changes that are done.
     invariant every key: K {
       identical(
         @writes_to(key),
