@@ -1,7 +1,7 @@
 # Notes
 
 ## Open questions
-- **May a handler that lists both of `LateWrite`'s old fields need a small edit?** A refusal has to print whether a closing or a write was in its way, which takes a third field, `is_closed`. Stet wants a record's pattern to name every field, even one that's private or has a default. So `catch LateWrite { recorded, latest } { … }` doesn't compile until it ends in `, ..`. Other handlers, and code that builds a `LateWrite`, work as they are. The alternative is to keep two fields, and then the text couldn't say which it was.
+There are none.
 
 ## Rules that must always hold
 1. **The past is never rewritten.** No write changes what a moment before its recording is reported as knowing, by any query.
@@ -13,15 +13,22 @@
 7. **A timeline tells the same story as the lookups,** in order, with no overlaps and nothing left out. Each segment has its write's moment, and is split only where another write takes over.
 8. **An audit trail is complete.** It has every known write that covers the time, in the order written, and no other.
 9. **A lookup searches only its own key's history,** and uses that key's index to do so.
+10. **A report tells the whole change and nothing else.** Within the keys and period asked about, each entry's sides are what lookups give at the two moments, all through its period. At any time in no entry, the same write gives both answers, or neither has a value. Entries are in order of key and then of time, never overlap, and are split only where another write, or none, takes over on either side.
+11. **A report whose second moment is closed, or is before the latest write, never changes.** It's a query, so rules 1, 2 and 4 cover it.
+12. **A report is refused exactly when its first moment is after its second,** whatever the map holds.
+13. **A small correction is reported quickly, however large the map.** A report's time follows the writes between its moments, and the old stretches that they replace. Other writes and keys add only searches, and a report for one key goes through no other key's writes. For this, a write takes only a small fixed amount more time and storage.
 
 ## Other rules
 - Only a period's end can be open. "Since always" takes the earliest time that the user's type has.
 - "The latest write" is the whole map's, and so is a closing.
 - A refusal gives the write's moment and the one in its way. That's the later of the closed moment and the latest write's, and the closed one if they're equal. Its text says which, and never speaks of a write that wasn't made.
+- A handler that lists `LateWrite`'s fields has to name `is_closed` too, or end in `..`.
 - A refused write doesn't hand its value back.
 - A withdrawal is kept as a write even where there was no value, so it shows in `corrections`, `writes` and `keys`.
 - An empty batch records nothing, and doesn't move `latest_recorded`. It's still refused if it's late.
 - The two timelines are never compared, so a write can be about a time that's still to come. A `known_at` after the latest write sees every write so far.
-- A `known_at` of none sees everything, even if it came from a `latest_recorded` or a `latest_closed` that's still none.
+- A `known_at` of none sees everything, even if it came from a `latest_recorded` or a `latest_closed` that's still none. But a report's first moment of none means that nothing was known yet.
+- A report with none at either end is never refused. If its first moment is after every write, it's empty.
+- A report tells writes apart, and not values. A value that's written again is listed, and two writes at one moment get an entry each.
 - The map doesn't read a clock, so it takes each recording moment and each closing on trust, however far ahead.
 - The package needn't be usable under `must not panic`.
