@@ -9,7 +9,7 @@
 part proofs/history
 
 import ./period as periods { Period }
-import ./steps { Step }
+import ./steps { Reign, Step }
 
 // A larger number saves memory, and gives each search more runs to try.
 const fan_out = 8
@@ -193,6 +193,28 @@ pub fn History.get(self, at: Time, known_at: Known?) -> read Value? {
 
   proof runs_are_few(@count_known(known_at), @writes.size)
   try @writes[try @find_winner(@count_known(known_at), at)].value
+}
+
+// Returns the write that gives the answer at one time, and when it stops doing so. The search ends
+// at that write's run, so it never meets the older writes that are hidden under it.
+pub fn History.reign_at(self, at: Time, known_at: Known?) -> Reign<Time> {
+  count = @count_known(known_at)
+  var left: Int = count, end: Time? = none
+  while left > 0 {
+    decreases left
+
+    (length, run) = if summary_ending(@summaries, left) is some(summary) {
+      (summary.length, steps.reign_at(summary.steps, at))
+    } else {
+      (1, steps.reign_in_period(@writes[left - 1].period, left - 1, at))
+    }
+
+    left -= length
+    end = periods.earlier_end(end, run.end)
+    if run.winner is not none { return Reign { winner: run.winner, end } }
+  }
+
+  Reign { winner: none, end }
 }
 
 pub fn History.corrections(

@@ -50,6 +50,11 @@ pub fn of_bounds<Time: Key + Ordered + Copy + Owned>(
   Period { start, end }
 }
 
+// Returns the earlier of two ends, where none is an end that never comes.
+pub fn earlier_end<Time: Key + Ordered + Copy + Owned>(take a: Time?, take b: Time?) -> Time? {
+  if a is some(first) and (b is not some(second) or first <= second) { a } else { b }
+}
+
 pub fn Period.covers(self, time: Time) -> Bool {
   claim result == not (time < @start or (@end is some(end) and end <= time))
 

@@ -6,6 +6,10 @@ import ./period { Period }
 // It's none where no write applies, which is also so before the first step.
 pub data Step<Time: Key + Ordered + Copy + Owned> { start: Time, winner: Size? }
 
+// The winner at some time, and the first later time that has another. With no end, there's no such
+// time.
+pub data Reign<Time: Key + Ordered + Copy + Owned> { winner: Size?, end: Time? }
+
 // Returns the steps of a single write.
 pub fn of_period<Time: Key + Ordered + Copy + Owned>(
   period: Period<Time>,
@@ -30,6 +34,21 @@ pub fn winner_at<Time: Key + Ordered + Copy + Owned>(steps: [Step<Time>], at: Ti
   // The search and `winner_of` stop at the same step, since every later one starts after `at`.
   proof later_steps_are_ignored(steps, begun, at)
   last_winner(steps[..begun])
+}
+
+pub fn reign_at<Time: Key + Ordered + Copy + Owned>(steps: [Step<Time>], at: Time) -> Reign<Time> {
+  begun = steps.partition_point(step => step.start <= at)
+  Reign { winner: last_winner(steps[..begun]), end: steps.get(begun)?.start }
+}
+
+// This is `reign_at` for a single write, without making its steps.
+pub fn reign_in_period<Time: Key + Ordered + Copy + Owned>(
+  period: Period<Time>,
+  position: Size,
+  at: Time,
+) -> Reign<Time> {
+  if period.covers(at) { return Reign { winner: position, end: period.end } }
+  Reign { winner: none, end: if at < period.start { period.start } else { none } }
 }
 
 // Lays `newer` over `older`, which shows through only where `newer` has no winner. Neighboring
