@@ -12,12 +12,15 @@ pub module
 import sorted { SortedMap }
 import ./history { History, scan }
 import ./period as periods
+import ./report
 
 pub type Period<Time> = periods.Period<Time>
 pub type EmptyPeriod = periods.EmptyPeriod
 
 pub type Write<Value, Time, Known> = history.Write<Value, Time, Known>
 pub type Segment<Value, Time, Known> = history.Segment<Value, Time, Known>
+pub type Revision<K, Value, Time, Known> = report.Revision<K, Value, Time, Known>
+pub type Side<Value, Known> = report.Side<Value, Known>
 
 // One write of a batch. A `value` of none withdraws the key's value over the period.
 pub data Change<K: Owned, Value: Owned, Time: Key + Ordered + Copy + Owned> {
@@ -42,6 +45,13 @@ LateWrite<Known: Owned + Shown> is Shown {
       "a write recorded at {@recorded} can't follow one recorded at {@latest}"
     }
   }
+}
+
+// A report's first moment was after its second. Swapping the sides would turn back pay into a debt.
+pub data BackwardReport<Known: Owned> { since: Known, known_at: Known }
+
+BackwardReport<Known: Owned + Shown> is Shown {
+  fn text(self) -> Text { "a report can't run backward, from {@since} to {@known_at}" }
 }
 
 pub type BitemporalMap<K: Key + Ordered + Copy + Owned, Value: Owned, Time: Key + Ordered + Copy + Owned, Known: Key + Ordered + Copy + Owned> {
@@ -307,6 +317,29 @@ pub fn BitemporalMap.writes(self, key: K, known_at: Known? = none) -> [Write<Val
   claim identical(result, @writes_to(key).filter(write => write.is_known(known_at)))
 
   (@histories.get(key) else return []).known(known_at)
+}
+
+// Returns what changed for `key`, from what was known at `since` to what's known at `known_at`, in
+// order of time, and cut to the period `within` if there is one. A `since` of none means that
+// nothing was known yet, so that a first report sees everything.
+pub fn BitemporalMap.revisions_of(
+  self,
+  key: K,
+  since: Known?,
+  known_at: Known? = none,
+  within: Period<Time>? = none,
+) -> List<Revision<K, Value, Time, Known>> fails BackwardReport<Known> {
+  from self
+
+  refuse_if_backward(since, known_at)
+  report.compare(key, @histories.get(key) else return [], since, known_at, within)
+}
+
+fn refuse_if_backward<Known: Key + Ordered + Copy + Owned>(since: Known?, known_at: Known?)
+    fails BackwardReport<Known> {
+  if since is some(first) and known_at is some(second) and second < first {
+    fail BackwardReport { since: first, known_at: second }
+  }
 }
 
 // The claims are written in terms of these definitions, which are never compiled.

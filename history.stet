@@ -68,7 +68,6 @@ pub fn History.add(edit self, take write: Write<Value, Time, Known>) {
   count = @writes.size
   if count % fan_out == 0 {
     length = run_length(count)
-    prove is_whole_runs(count - length, count) by { runs_nest(count) }
     @summaries.push(Summary { length, steps: flatten(@writes, @summaries, count - length, count) })
   }
 }
@@ -102,7 +101,8 @@ fn summary_ending<Time: Key + Ordered + Copy + Owned>(
 }
 
 // Returns the steps of the writes in `first..end`. The shortest runs come first, so the long ones
-// are copied only a few times. It isn't a method, since `add` calls it while a summary is missing.
+// are copied only a few times. A run that begins before `first` is taken in its shorter runs. It
+// isn't a method, since `add` calls it while a summary is missing.
 fn flatten<Value: Owned, Time: Key + Ordered + Copy + Owned, Known: Key + Ordered + Copy + Owned>(
   writes: [Write<Value, Time, Known>],
   summaries: [Summary<Time>],
@@ -110,7 +110,7 @@ fn flatten<Value: Owned, Time: Key + Ordered + Copy + Owned, Known: Key + Ordere
   end: Size,
 ) -> List<Step<Time>> {
   require first <= end <= writes.size
-  proved require are_summaries_of(summaries, writes), is_whole_runs(first, end)
+  proved require are_summaries_of(summaries, writes)
 
   claim terminates
   claim steps.is_ordered(result) and sums_up(result, writes, first, end)
@@ -126,7 +126,7 @@ fn flatten<Value: Owned, Time: Key + Ordered + Copy + Owned, Known: Key + Ordere
       and steps.has_no_repeats(flat)
       and sums_up(flat, writes, left, end)
 
-    if summary_ending(summaries, left) is some(summary) {
+    if summary_ending(summaries, left) is some(summary) and summary.length <= left - first {
       flat = steps.overlay(summary.steps, flat)
       left -= summary.length
     } else {
@@ -152,6 +152,13 @@ pub fn History.known(self, known_at: Known?) -> [Write<Value, Time, Known>] {
   claim identical(result, @writes.filter(write => write.is_known(known_at)))
 
   @writes[..@count_known(known_at)]
+}
+
+// Returns the steps of the writes that were recorded after `since`, and known at `known_at`. Here a
+// `since` of none comes before every write.
+pub fn History.steps_since(self, since: Known?, known_at: Known?) -> List<Step<Time>> {
+  first = if since is none { 0 } else { @count_known(since) }
+  flatten(@writes, @summaries, first, @count_known(known_at))
 }
 
 // Returns the position of the last write that covers `at`, among the first `count`.

@@ -61,20 +61,6 @@ proof fn last_run_counts_once(count: Int) {
   if count % fan_out == 0 { last_run_counts_once(count / fan_out) }
 }
 
-// Whether no run that ends among the writes in `first..end` begins before them.
-spec fn is_whole_runs(first: Int, end: Int) -> Bool {
-  every count in first + 1..=end { first <= count - run_ending(count) }
-}
-
-// A run is made of whole shorter runs.
-proof fn runs_nest(count: Int) {
-  require count > 0
-
-  claim is_whole_runs(count - run_ending(count), count)
-
-  if count % fan_out == 0 { runs_nest(count / fan_out) }
-}
-
 // Whether each summary has the length of its run, and agrees with that run's writes.
 spec fn are_summaries_of<Value: Owned, Time: Key + Ordered + Copy + Owned, Known: Key + Ordered + Copy + Owned>(
   summaries: [Summary<Time>],
