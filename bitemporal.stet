@@ -11,6 +11,7 @@ pub module
 
 import sorted { SortedMap }
 import ./history { History, scan }
+import ./journal { Journal }
 import ./period as periods
 import ./report
 
@@ -56,6 +57,7 @@ BackwardReport<Known: Owned + Shown> is Shown {
 
 pub type BitemporalMap<K: Key + Ordered + Copy + Owned, Value: Owned, Time: Key + Ordered + Copy + Owned, Known: Key + Ordered + Copy + Owned> {
   histories: SortedMap<K, History<Value, Time, Known>>,
+  journal: Journal<K, Known>,
   pub readonly latest_recorded: Known?,  // This is none until the first write.
   pub readonly latest_closed: Known?,    // This is none until the first closing.
 }
@@ -70,7 +72,12 @@ pub fn BitemporalMap.new() -> BitemporalMap<K, Value, Time, Known> {
   claim result.latest_recorded is none and result.latest_closed is none
   claim every key: K { result.writes_to(key).size == 0 }
 
-  BitemporalMap { histories: SortedMap.new(), latest_recorded: none, latest_closed: none }
+  BitemporalMap {
+    histories: SortedMap.new(),
+    journal: Journal.new(),
+    latest_recorded: none,
+    latest_closed: none,
+  }
 }
 
 // Gives `key` a value over a period. Of two writes that are recorded at the same moment, the one
@@ -195,7 +202,9 @@ fn BitemporalMap.add(edit self, key: K, take write: Write<Value, Time, Known>) {
   claim @latest_closed == old @latest_closed
 
   @latest_recorded = write.recorded
-  @histories.get_or_insert(key, History.new()).add(write)
+  edit found = @histories.get_or_insert(key, History.new(key_number: @journal.keys.size))
+  @journal.add(key, found.key_number, write.recorded)
+  found.add(write)
 }
 
 // Returns the value that `key` had at one time, as known at another. It's none if no known write
@@ -319,9 +328,27 @@ pub fn BitemporalMap.writes(self, key: K, known_at: Known? = none) -> [Write<Val
   (@histories.get(key) else return []).known(known_at)
 }
 
-// Returns what changed for `key`, from what was known at `since` to what's known at `known_at`, in
-// order of time, and cut to the period `within` if there is one. A `since` of none means that
-// nothing was known yet, so that a first report sees everything.
+// Returns what changed from what was known at `since` to what's known at `known_at`, in order of
+// key and then of time, and cut to the period `within` if there is one. A `since` of none means
+// that nothing was known yet, so that a first report sees everything.
+pub fn BitemporalMap.revisions(
+  self,
+  since: Known?,
+  known_at: Known? = none,
+  within: Period<Time>? = none,
+) -> List<Revision<K, Value, Time, Known>> fails BackwardReport<Known> {
+  from self
+
+  refuse_if_backward(since, known_at)
+  var entries = List<Revision<K, Value, Time, Known>>()
+  for key in @journal.keys_written(since, known_at) {
+    entries.append(@revisions_of(key, since, known_at, within))
+  }
+
+  entries
+}
+
+// Returns one key's part of `revisions`.
 pub fn BitemporalMap.revisions_of(
   self,
   key: K,

@@ -44,6 +44,7 @@ type Summary<Time: Key + Ordered + Copy + Owned> { length: RunLength, steps: Lis
   claim steps.is_ordered(@steps)
 
 pub type History<Value: Owned, Time: Key + Ordered + Copy + Owned, Known: Key + Ordered + Copy + Owned> {
+  pub readonly key_number: Size,  // What the map's journal calls this key.
   pub readonly writes: List<Write<Value, Time, Known>>,
   summaries: List<Summary<Time>>,  // The first ends after 8 writes, the next after 16, and so on.
 }
@@ -56,7 +57,9 @@ pub type History<Value: Owned, Time: Key + Ordered + Copy + Owned, Known: Key + 
   claim @summaries.size == @writes.size / fan_out
   claim are_summaries_of(@summaries, @writes)
 
-pub fn History.new() -> History<Value, Time, Known> { History { writes: [], summaries: [] } }
+pub fn History.new(key_number: Size) -> History<Value, Time, Known> {
+  History { key_number, writes: [], summaries: [] }
+}
 
 pub fn History.add(edit self, take write: Write<Value, Time, Known>) {
   proved require every earlier in @writes { earlier.recorded <= write.recorded }

@@ -2,7 +2,7 @@
 
 // Each write covers a time of its own, with gaps between, which gives the most steps.
 fn scattered(count: Int) -> History<Int, Int, Int> {
-  var history = History<Int, Int, Int>.new()
+  var history = History<Int, Int, Int>.new(key_number: 0)
   for n in 0..count {
     history.add(Write { value: n, period: Period.between(2 * n, 2 * n + 1), recorded: n })
   }

@@ -1,6 +1,7 @@
 // Worked cases of reporting what changed between two recording moments.
 
-import bitemporal { BackwardReport, BitemporalMap, Change, Period, Revision, Side }
+import bitemporal { BackwardReport, BitemporalMap, Change, LateWrite, Period, Revision, Side }
+import time { Date }
 
 type Salaries = BitemporalMap<Text, Int, Int, Int>
 
@@ -91,4 +92,101 @@ test "a report doesn't take a value of none for a withdrawal" {
     and entry.before.value is none
     and entry.after.value is some(reading)
     and reading is none
+}
+
+test "a report has the writes after its first moment, up to and including its second" {
+  salaries = office()
+  (since, known_at) = each((10, 20), (15, 25))
+  expect lines(salaries.revisions(since, known_at)) == ["Ann, from 3 on, 5000 (10) to 5500 (20)"]
+  expect salaries.revisions(since: 20, known_at: each(20, 29)).is_empty()
+  expect salaries.revisions(since: each(40, 99), known_at: none).is_empty()
+}
+
+const cy_is_hired: Text = "Cy, from 7 until 8, no value (no write) to 2000 (30)"
+
+test "the whole map's report is in order of key, and then of time" {
+  salaries = office()
+  expect lines(salaries.revisions(since: 10, known_at: 40)) == ann_from_10_to_40 + [cy_is_hired]
+}
+
+test "the whole map's report is cut to a period" {
+  salaries = office()
+  expect lines(salaries.revisions(since: 10, known_at: 40, within: Period.between(4, 9))) == [
+    "Ann, from 4 until 5, 5000 (10) to 5200 (40)",
+    "Ann, from 5 until 7, 5000 (10) to 5500 (20)",
+    "Ann, from 7 until 8, 5000 (10) to no value (30)",
+    "Ann, from 8 until 9, 5000 (10) to 5500 (20)",
+    cy_is_hired,
+  ]
+
+  expect salaries.revisions(since: 10, known_at: 40, within: Period.between(1, 2)).is_empty()
+  expect lines(salaries.revisions(since: 10, known_at: 40, within: Period.starting(8)))
+    == ["Ann, from 8 on, 5000 (10) to 5500 (20)"]
+}
+
+test "a first moment of none knew nothing" {
+  (salaries, empty) = (office(), Salaries.new())
+  expect salaries.revisions(since: none, known_at: 9).is_empty()
+  expect empty.revisions(since: none, known_at: none).is_empty()
+  expect lines(salaries.revisions(since: none, known_at: 20)) == [
+    "Ann, from 1 until 3, no value (no write) to 5000 (10)",
+    "Ann, from 3 on, no value (no write) to 5500 (20)",
+    "Bob, from 1 on, no value (no write) to 4000 (10)",
+  ]
+}
+
+test "the whole map's report can't run backward, even if the map is empty" {
+  salaries = each(office(), Salaries.new())
+  expect salaries.revisions(since: 40, known_at: 30) fails BackwardReport {
+    since: 40,
+    known_at: 30,
+  }
+}
+
+test "a value that's written again is listed, and a stretch with no value on either side isn't" {
+  var salaries = office()
+  salaries.set("Bob", 4000, Period.between(2, 4), recorded: 50)
+  salaries.set("Bob", 4000, Period.between(4, 6), recorded: 50)
+  salaries.set("Dee", 100, Period.starting(1), recorded: 50)
+  salaries.withdraw("Dee", Period.starting(1), recorded: 50)
+  salaries.withdraw("Ann", Period.between(6, 9), recorded: 50)
+  expect lines(salaries.revisions(since: 40, known_at: 50)) == [
+    "Ann, from 6 until 7, 5500 (20) to no value (50)",
+    "Ann, from 8 until 9, 5500 (20) to no value (50)",
+    "Bob, from 2 until 4, 4000 (10) to 4000 (50)",
+    "Bob, from 4 until 6, 4000 (10) to 4000 (50)",
+  ]
+}
+
+test "a report up to a closed moment stays the same, and the next one has what came after" {
+  var salaries = office()
+  salaries.close_through(45)
+  closed: List<Text> = [
+    "Ann, from 2 until 3, 5000 (10) to 5200 (40)",
+    "Ann, from 3 until 5, 5500 (20) to 5200 (40)",
+  ]
+
+  expect lines(salaries.revisions(since: 30, known_at: 45)) == closed
+  expect salaries.set("Bob", 1, Period.starting(1), recorded: 45) fails LateWrite { .. }
+  salaries.set("Ann", 5500, Period.between(7, 8), recorded: 46)
+  expect lines(salaries.revisions(since: 30, known_at: 45)) == closed
+  expect lines(salaries.revisions(since: 45)) == ["Ann, from 7 until 8, no value (30) to 5500 (46)"]
+}
+
+unique type Reading { millimeters: F64 }
+
+fn january(day: Int) -> Date { Date { year: 2027, month: 1, day } }
+
+test "a report lends values that can't be copied or compared" {
+  var rain = BitemporalMap<Text, Reading, Date, Date>.new()
+  (days, one_day) = (Period.between(january(1), january(4)), Period.between(january(2), january(3)))
+  rain.set("roof", Reading { millimeters: 3.5 }, days, recorded: january(4))
+  rain.set("roof", Reading { millimeters: 2.0 }, one_day, recorded: january(6))
+  expect rain.revisions(since: january(5)) is [entry]
+    and entry.key == "roof"
+    and entry.period == one_day
+    and entry.before.value?.millimeters == 3.5
+    and entry.before.recorded == january(4)
+    and entry.after.value?.millimeters == 2.0
+    and entry.after.recorded == january(6)
 }
