@@ -1,6 +1,6 @@
 // Compares the package with one plain list of writes, which each query scans from the start.
 
-import bitemporal { BitemporalMap, Change, LateWrite, Period, Write }
+import bitemporal { BackwardReport, BitemporalMap, Change, LateWrite, Period, Revision, Write }
 import random
 import time { Date }
 
@@ -38,6 +38,37 @@ fn plain_timeline(known: [Row], horizon: Int) -> List<Row> {
   }
 
   segments
+}
+
+// What a report is asked: its two moments, and the start and end of its period.
+data Question { since: Int?, known_at: Int?, within: (Int, Int?)? }
+
+// One entry of a report, with the write on each side.
+data Difference { key: Int, start: Int, end: Int?, before: Row?, after: Row? }
+
+// Builds a key's report one tick at a time, from the writes that the two moments' lookups find.
+fn Model.report(self, key: Int, question: Question, horizon: Int) -> List<Difference> {
+  earlier: List<Row> = if question.since is none { [] } else { @known(key, question.since) }
+  later = @known(key, question.known_at)
+  var entries = List<Difference>(), previous: (Int?, Int?) = (none, none)
+  for at in -1..=horizon {
+    is_asked = question.within is not some((start, end)) or start <= at < (end else horizon + 1)
+    winners = (
+      earlier.find_last_where(row => is_asked and row.covers(at)),
+      later.find_last_where(row => is_asked and row.covers(at)),
+    )
+
+    if winners == previous { continue }
+    previous = winners
+    if edit entries.last() is some(last) and last.end is none { last.end = at }
+    before: Row? = winners.0.map(position => earlier[position])
+    after: Row? = winners.1.map(position => later[position])
+    if winners.0 != winners.1 and (before?.value is not none or after?.value is not none) {
+      entries.push(Difference { key, start: at, end: none, before, after })
+    }
+  }
+
+  entries
 }
 
 // A map beside its model. The four functions turn the model's numbers into the map's types, and
@@ -206,6 +237,74 @@ fn Trial.compare_all(self, key_count: Int, known_at: Int?) {
   }
 }
 
+// What an entry of a report says, in the map's types. Each side is a value and a moment.
+data Told<K: Owned, Value: Owned, Time: Key + Ordered + Copy + Owned, Known: Owned> {
+  key: K,
+  period: Period<Time>,
+  before: (Value?, Known?),
+  after: (Value?, Known?),
+}
+
+fn told_by<K: Copy + Owned, Value: Copy + Owned, Time: Key + Ordered + Copy + Owned, Known: Key + Ordered + Copy + Owned>(
+  report: [Revision<K, Value, Time, Known>],
+) -> List<Told<K, Value, Time, Known>> {
+  report.map(entry => Told<K, Value, Time, Known> {
+    key: entry.key,
+    period: entry.period,
+    before: (entry.before.value.map(value => copy value), entry.before.recorded),
+    after: (entry.after.value.map(value => copy value), entry.after.recorded),
+  })
+}
+
+fn Trial.side(self, row: Row?) -> (Value?, Known?) {
+  (row?.value.map(value => @value_of(value)), @moment(row?.recorded))
+}
+
+// Tries each key's report and the whole map's, given that all the keys are below `key_count`.
+fn Trial.compare_reports(self, key_count: Int, question: Question, horizon: Int) {
+  (since, known_at) = (@moment(question.since), @moment(question.known_at))
+  within = question.within.map(((start, end)) => @period(start, end))
+  if question.since is some(first) and question.known_at is some(second) and first > second {
+    refusal = BackwardReport { since: @known_of(first), known_at: @known_of(second) }
+    expect @map.revisions(since, known_at, within) fails BackwardReport(e) and e == refusal
+    expect @map.revisions_of(@key_of(0), since, known_at, within) fails BackwardReport(e)
+      and e == refusal
+    return
+  }
+
+  var whole = List<Told<K, Value, Time, Known>>()
+  for key in 0..key_count {
+    expected = @model.report(key, question, horizon).map(entry => Told {
+      key: @key_of(entry.key),
+      period: @period(entry.start, entry.end),
+      before: @side(entry.before),
+      after: @side(entry.after),
+    })
+
+    expect told_by(@map.revisions_of(@key_of(key), since, known_at, within)) == expected
+    whole.append(expected)
+  }
+
+  expect told_by(@map.revisions(since, known_at, within)) == whole
+}
+
+// Asks for the same report over all time, from some time on, and between two times.
+fn Trial.compare_reports_within(
+  self,
+  key_count: Int,
+  since: Int?,
+  known_at: Int?,
+  horizon: Int,
+  edit rng: random.Rng,
+) {
+  start = rng.below(horizon) - 1
+  end = start + 1 + rng.below(horizon - start)
+  periods: List<(Int, Int?)?> = [none, some((start, none)), some((start, some(end)))]
+  for within in periods {
+    @compare_reports(key_count, Question { since, known_at, within }, horizon)
+  }
+}
+
 // With so few keys and times, writes often overlap, touch and tie.
 type Small = Int where 0 <= it <= 5
 type Length = Int where 1 <= it <= 4
@@ -240,6 +339,14 @@ fn Trial.try_steps(take self, steps: [Step]) {
   @compare_all(3, none)
   moments = @model.rows.flat_map(row => [row.recorded - 1, row.recorded]) + @model.closings
   for known_at in Set.of(moments) { @compare_all(3, known_at) }
+
+  // Each moment ends a report from a random one, which may be later, and starts one that's open.
+  var rng = random.new(u64(steps.size))
+  ends = Set.of(moments).keys().map(moment => some(moment)) + [none]
+  for moment in ends {
+    @compare_reports_within(3, since: ends[rng.below(ends.size)], known_at: moment, 10, edit rng)
+    @compare_reports(3, Question { since: moment, known_at: none, within: none }, 10)
+  }
 }
 
 test "every query agrees with a scan, at every moment" (steps: List<Step>) {
@@ -281,6 +388,15 @@ fn Trial.try_long_history(take self, longest: Int) {
 
   for known_at in 0..=now by 37 { @compare_key(0, known_at, horizon) }
   @compare_key(0, none, horizon)
+
+  // A report's writes can begin and end anywhere in a run of the index.
+  for gap in [1, 9, 70, 600] {
+    for since in 0..now by 211 {
+      @compare_reports_within(1, since, since + gap, horizon, edit rng)
+    }
+  }
+
+  @compare_reports_within(1, since: none, known_at: none, horizon, edit rng)
 }
 
 test "a long history agrees with a scan" { with_numbers().try_long_history(each(1, 6, 150)) }
@@ -301,5 +417,7 @@ test "a map with many keys agrees with a scan" {
     trial.call([made], now, is_batch: false)
   }
 
-  trial.compare_all(key_count, each(some(900), none))
+  known_at = each(some(900), none)
+  trial.compare_all(key_count, known_at)
+  trial.compare_reports(key_count, Question { since: 500, known_at, within: none }, 10)
 }
