@@ -18,6 +18,7 @@ LOG = 1.25 * 15 / 9
 LOG_SQUARED = 1.25 * (15 / 9) ** 2
 LINEAR = 1.25 * LARGE / SMALL
 N_LOG_N = LARGE / SMALL * LOG
+N_LOG_SQUARED = LARGE / SMALL * LOG_SQUARED
 
 DEFINITIONS = [
     "fn name(n: Int) -> Text { (500_000 + n).zero_pad(6) }",
@@ -30,13 +31,16 @@ WRITE = (
     "else => map.write_all([Change { key, value: n, period }], n) }"
 )
 
-# The key and the period of write n, and how much a lookup of every key may grow. In every shape,
-# just the first write covers time 0 for "a".
+# The key and the period of write n, how much a lookup of every key may grow, and how much a report
+# of all the writes to "a" may. In every shape, just the first write covers time 0 for "a".
+SCATTERED = "span(n * 7919 % size * 2, n * 7919 % size * 2 + 1)"
+OVERWRITTEN = "if n < size - 2 { span(2 * n, 2 * n + 1) } else { span(1, 2 * size) }"
 SHAPES = {
-    "scattered periods": ('"a"', "span(n * 7919 % size * 2, n * 7919 % size * 2 + 1)", LOG_SQUARED),
-    "nested periods": ('"a"', "span(n, 2 * size - n)", LOG_SQUARED),
-    "a key for each write": ('if n == 0 { "a" } else { name(n) }', "span(0, 1)", LINEAR),
-    "one busy neighbor": ('if n == 0 { "a" } else { "b" }', "span(0, 1)", LOG_SQUARED),
+    "scattered periods": ('"a"', SCATTERED, LOG_SQUARED, N_LOG_SQUARED),
+    "nested periods": ('"a"', "span(n, 2 * size - n)", LOG_SQUARED, N_LOG_SQUARED),
+    "periods that are overwritten twice": ('"a"', OVERWRITTEN, LOG_SQUARED, N_LOG_SQUARED),
+    "a key for each write": ('if n == 0 { "a" } else { name(n) }', "span(0, 1)", LINEAR, LOG),
+    "one busy neighbor": ('if n == 0 { "a" } else { "b" }', "span(0, 1)", LOG_SQUARED, LOG),
 }
 
 # Each of these has to be true, and its work can grow only so much.
@@ -50,24 +54,37 @@ QUERIES = {
     'map.corrections("a", name(size - 1)).size <= size': LINEAR * LOG_SQUARED,
     'not map.timeline("a").is_empty()': LINEAR,
     'not map.writes("a", known_at: size - 9).is_empty()': LOG,
+    # Small reports: the last write, the first, some across the end of a long run, and none at all.
+    "map.revisions(since: size - 2).size == 1": LOG_SQUARED,
+    "map.revisions(since: none, known_at: 0).size == 1": LOG_SQUARED,
+    "not map.revisions(since: size / 2 - 9, known_at: size / 2 + 9).is_empty()": LOG_SQUARED,
+    "map.revisions(since: size / 2, known_at: size / 2).is_empty()": LOG_SQUARED,
+    'map.revisions_of("a", since: size - 2).size <= 1': LOG_SQUARED,
+    # What a write replaces outside the period that's asked about costs nothing.
+    "map.revisions(since: size - 3, within: span(2, 3)).size <= 1": LOG_SQUARED,
+    "not map.revisions(since: none).is_empty()": N_LOG_SQUARED,
+    "not map.revisions(since: 0).is_empty()": N_LOG_SQUARED,
+    "not map.revisions(since: size - 3).is_empty()": N_LOG_SQUARED,
 }
 
 # These make one lookup for each key, so their limit depends on the shape.
 WALKS = ["not map.snapshot(name(0)).is_empty()", "not map.keys(known_at: size - 9).is_empty()"]
+
+# This goes through one key's writes, and no other's.
+ONE_KEY = 'not map.revisions_of("a", since: none).is_empty()'
 
 # This comes after the queries, since it changes the map. It closes moments before, at and after the
 # latest write.
 CLOSING = "for n in -9..=9 { map.close_through(size + n) }; map.latest_closed == size + 9"
 
 
-def measure(key, period, size):
+def measure(key, period, size, queries=(*QUERIES, *WALKS, ONE_KEY, CLOSING)):
     """Returns the work and the memory of filling a map, and then the work of each other call."""
     fill = (
         f"size = {size}; var map = BitemporalMap<Text, Int, Text, Int>.new(); "
         f"for n in 0..size {{ key: Text = {key}; period = {period}; {WRITE} }}; "
         "map.latest_recorded == size - 1"
     )
-    queries = [*QUERIES, *WALKS, CLOSING]
     lines = DEFINITIONS + [fill] + ["  " + query for query in queries]
     run = subprocess.run(
         ["stet", "eval", "bitemporal.stet", "--cost", "--json", "--for", "2m"],
@@ -88,10 +105,11 @@ def measure(key, period, size):
 
 def main():
     too_costly = 0
-    for shape, (key, period, walk_limit) in SHAPES.items():
+    for shape, (key, period, walk_limit, one_key_limit) in SHAPES.items():
         print(f"With {shape}:")
         limits = {"the writes": N_LOG_N, "the memory": N_LOG_N, **QUERIES}
         limits.update({walk: walk_limit for walk in WALKS})
+        limits[ONE_KEY] = one_key_limit
         limits["closing"] = CONSTANT
         costs = zip(measure(key, period, SMALL), measure(key, period, LARGE), strict=True)
         for (job, limit), (small, large) in zip(limits.items(), costs, strict=True):
@@ -99,6 +117,13 @@ def main():
             too_costly += not is_within
             verdict = "ok" if is_within else "TOO COSTLY"
             print(f"  {verdict}: {job}: {small} to {large}, of at most {small * limit:.0f}")
+
+    # A long key is kept a few times, and not again for each write.
+    length = 10_000
+    _, short = measure('"a"', "span(0, 1)", SMALL, queries=())
+    _, long = measure(f'"a".repeat({length})', "span(0, 1)", SMALL, queries=())
+    print(f"A key of {length} bytes adds {long - short} bytes to {SMALL} writes.")
+    too_costly += not length <= long - short <= 10 * length
 
     if too_costly:
         sys.exit(f"{too_costly} costs grew faster than README.md says.")

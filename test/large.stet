@@ -1,5 +1,5 @@
-// Times a million writes of each of three shapes, and checks the answers. It's costs.py that checks
-// how the costs grow.
+// Times a million writes of each of several shapes, and checks the answers. It's costs.py that
+// checks how the costs grow.
 
 import bitemporal { BitemporalMap, Change, Period }
 import random
@@ -7,6 +7,7 @@ import random
 type Numbers = BitemporalMap<Int, Int, Int, Int>
 
 const size = 1_000_000
+const report_count = 10_000
 
 data WrongAnswer { job: Text }
 data TooSlow { job: Text, done: Int }
@@ -33,6 +34,19 @@ fn timed_lookups(job: Str, is_right: fn() -> Bool) {
   })
 }
 
+// Small reports that went through the whole map would take many minutes.
+fn timed_reports<E>(job: Str, is_right: fn(Int) -> Bool fails E) fails E | WrongAnswer | TooSlow {
+  start = Clock.monotonic()
+  timed(job, () => {
+    for done in 0..report_count {
+      if not is_right(done) { return false }
+      if Clock.monotonic() - start >= 10s { fail TooSlow { job, done } }
+    }
+
+    true
+  })
+}
+
 // Write n goes to one key, at moment n, and covers only the time `time_of(n)`.
 fn one_sensor(shape: Str, time_of: fn(Int) -> Int) {
   var map = Numbers.new(), rng = random.new(1)
@@ -50,6 +64,39 @@ fn one_sensor(shape: Str, time_of: fn(Int) -> Int) {
   })
 
   timed("{shape}, one timeline", () => map.timeline(0).size == size)
+  timed("{shape}, a report of all but the first", () => map.revisions(since: 0).size == size - 1)
+
+  // One write replaces every reading, and the next replaces only that write.
+  map.withdraw(0, Period.starting(0), recorded: size)
+  map.set(0, -1, Period.starting(0), recorded: size + 1)
+  timed("{shape}, a report of withdrawing them all", () => {
+    map.revisions(since: size - 1, known_at: size).size == size
+  })
+
+  timed_reports("{shape}, reports above the hidden readings", _ => {
+    map.revisions(since: size).size == 1
+  })
+}
+
+// Every 100th reading is revised, at a moment of its own, and then each revision is reported.
+fn revised_readings(shape: Str, key_of: fn(Int) -> Int) {
+  var map = Numbers.new()
+  for n in 0..size { map.set(key_of(n), n, Period.between(n, n + 1), recorded: n) }
+  for i in 0..report_count {
+    map.set(key_of(100 * i), -1, Period.between(100 * i, 100 * i + 1), recorded: size + i)
+  }
+
+  timed_reports("{shape}, 10,000 reports of one revision", i => {
+    [entry] = map.revisions(since: size - 1 + i, known_at: size + i) else return false
+    entry.key == key_of(100 * i)
+      and entry.period == Period.between(100 * i, 100 * i + 1)
+      and entry.before.value == 100 * i
+      and entry.before.recorded == 100 * i
+      and entry.after.value == -1
+      and entry.after.recorded == size + i
+  })
+
+  timed("{shape}, a report from none", () => map.revisions(since: none).size == size)
 }
 
 // Each of 10,000 people gets 100 raises, and each raise is backdated further than the last.
@@ -86,6 +133,8 @@ fn payroll() {
       and map.get(0, at: 0) == size - people
   })
 
+  timed("payroll, a report of that batch", () => map.revisions(since: size - 1).size == people)
+
   timed("payroll, a million closings, each with a refused write", () => {
     var refusals = 0
     for moment in size..2 * size {
@@ -104,5 +153,7 @@ fn main() {
 
   // 7,919 has no factor in common with the size, so no two writes get the same time.
   one_sensor("scattered readings", n => 2 * (n * 7919 % size))
+  revised_readings("one key", _ => 0)
+  revised_readings("a million keys", n => n)
   payroll()
 }
