@@ -9,6 +9,7 @@ import time { Date }
 type Salaries = BitemporalMap<Text, Int, Date, Date>
 
 fn date(month: Int, day: Int) -> Date { Date { year: 2026, month, day } }
+fn payday(month: Int) -> Date { date(month, 25) }
 
 fn print_timeline(salaries: Salaries, known_at: Date) {
   Console.print("Ann's salary, as known on {known_at}:")
@@ -17,15 +18,28 @@ fn print_timeline(salaries: Salaries, known_at: Date) {
   }
 }
 
-fn print_back_pay(salaries: Salaries, months: [Int]) {
-  Console.print("Back pay:")
-  for month in months {
-    payday = date(month, 25)
+// Pays the difference for each payday before this month's, where a salary has changed since the
+// previous run.
+fn print_back_pay(salaries: Salaries, month: Int, previous_run: Date?) {
+  past = Period.between(date(1, 1), payday(month))
+  for entry in salaries.revisions(since: previous_run, known_at: payday(month), within: past) {
+    // Nothing is paid or due for a month with no salary.
+    (paid, due) = (entry.before.value else 0, entry.after.value else 0)
+    for earlier in 1..month {
+      day = payday(earlier)
+      if entry.period.covers(day) {
+        Console.print(
+          "  {entry.key}'s back pay for {day}: paid {paid}, due {due}, owed {due - paid}"
+        )
+      }
+    }
+  }
+}
 
-    // Nothing is due for a month with no salary.
-    paid = salaries.get("Ann", at: payday, known_at: payday) else 0
-    due = salaries.get("Ann", at: payday) else 0
-    Console.print("  {payday}: paid {paid}, due {due}, owed {due - paid}")
+fn print_news(salaries: Salaries, since: Date) {
+  Console.print("What has changed for Ann since {since}:")
+  for entry in salaries.revisions_of("Ann", since) {
+    Console.print("  {entry.before.value else 0} to {entry.after.value else 0} {entry.period}")
   }
 }
 
@@ -37,17 +51,20 @@ fn print_audit_trail(salaries: Salaries, at: Date) {
   }
 }
 
-fn print_payroll(salaries: Salaries, payday: Date) {
-  Console.print("The payroll for {payday}:")
-  for (name, salary) in salaries.snapshot(payday, known_at: payday) {
+fn print_payroll(salaries: Salaries, month: Int) {
+  Console.print("The payroll for {payday(month)}:")
+  for (name, salary) in salaries.snapshot(payday(month), known_at: payday(month)) {
     Console.print("  {name}: {salary}")
   }
 }
 
-// Closing payday first means that the run can always be repeated.
-fn run_payroll(edit salaries: Salaries, payday: Date) {
-  salaries.close_through(payday)
-  print_payroll(salaries, payday)
+// Closing payday first means that the run can always be repeated, and that the next run misses
+// nothing by reporting from it.
+fn run_payroll(edit salaries: Salaries, month: Int) {
+  previous_run = salaries.latest_closed
+  salaries.close_through(payday(month))
+  print_payroll(salaries, month)
+  print_back_pay(salaries, month, previous_run)
 }
 
 fn print_files(salaries: Salaries) {
@@ -60,14 +77,17 @@ fn print_files(salaries: Salaries) {
 fn main() {
   var salaries = Salaries.new()
   salaries.set("Ann", 5000, Period.starting(date(1, 1)), recorded: date(1, 2))
+  for month in 1..=3 { run_payroll(edit salaries, month) }
+
   salaries.set("Ann", 5500, Period.starting(date(2, 1)), recorded: date(4, 10))
+  run_payroll(edit salaries, month: 4)
 
   unpaid_leave = Period.between(date(7, 1), date(8, 1))
   salaries.withdraw("Ann", unpaid_leave, recorded: date(5, 4))
 
   print_timeline(salaries, known_at: date(3, 25))
   print_timeline(salaries, known_at: date(5, 25))
-  print_back_pay(salaries, [1, 2, 3, 4])
+  print_news(salaries, since: payday(4))
   print_audit_trail(salaries, at: date(7, 25))
 
   // Two people cover for her, and are entered together.
@@ -84,12 +104,13 @@ fn main() {
   }
 
   // Bob's pay turns out to be wrong. The correction has to be recorded after the run, so it doesn't
-  // change what that run shows.
-  run_payroll(edit salaries, date(7, 25))
+  // change what that run shows, and the next run pays the difference.
+  for month in 5..=7 { run_payroll(edit salaries, month) }
   salaries.set("Bob", 3100, unpaid_leave, recorded: date(7, 22)) catch late {
     Console.print("Refused: {late}")
   }
 
   salaries.set("Bob", 3100, unpaid_leave, recorded: date(7, 26))
-  print_payroll(salaries, date(7, 25))
+  print_payroll(salaries, month: 7)
+  run_payroll(edit salaries, month: 8)
 }

@@ -5,17 +5,24 @@ test "the demo finds Ann's back pay, refuses to rewrite the past, and repeats a 
   code = with Console = edit stdout, Log = FakeLog.new() { main() }
   expect code == 0
   expect stdout.out.utf8_lossy().lines() == [
+    "The payroll for 2026-01-25:",
+    "  Ann: 5000",
+    "The payroll for 2026-02-25:",
+    "  Ann: 5000",
+    "The payroll for 2026-03-25:",
+    "  Ann: 5000",
+    "The payroll for 2026-04-25:",
+    "  Ann: 5500",
+    "  Ann's back pay for 2026-02-25: paid 5000, due 5500, owed 500",
+    "  Ann's back pay for 2026-03-25: paid 5000, due 5500, owed 500",
     "Ann's salary, as known on 2026-03-25:",
     "  5000 from 2026-01-01 on",
     "Ann's salary, as known on 2026-05-25:",
     "  5000 from 2026-01-01 until 2026-02-01",
     "  5500 from 2026-02-01 until 2026-07-01",
     "  5500 from 2026-08-01 on",
-    "Back pay:",
-    "  2026-01-25: paid 5000, due 5000, owed 0",
-    "  2026-02-25: paid 5000, due 5500, owed 500",
-    "  2026-03-25: paid 5000, due 5500, owed 500",
-    "  2026-04-25: paid 5500, due 5500, owed 0",
+    "What has changed for Ann since 2026-04-25:",
+    "  5500 to 0 from 2026-07-01 until 2026-08-01",
     "The corrections behind 2026-07-25:",
     "  on 2026-01-02, set to 5000 from 2026-01-01 on",
     "  on 2026-04-10, set to 5500 from 2026-02-01 on",
@@ -25,6 +32,10 @@ test "the demo finds Ann's back pay, refuses to rewrite the past, and repeats a 
     "  Bob: 1 entry",
     "  Cy: 1 entry",
     "Refused: a write recorded at 2026-02-01 can't follow one recorded at 2026-05-04",
+    "The payroll for 2026-05-25:",
+    "  Ann: 5500",
+    "The payroll for 2026-06-25:",
+    "  Ann: 5500",
     "The payroll for 2026-07-25:",
     "  Bob: 3000",
     "  Cy: 2000",
@@ -32,5 +43,8 @@ test "the demo finds Ann's back pay, refuses to rewrite the past, and repeats a 
     "The payroll for 2026-07-25:",
     "  Bob: 3000",
     "  Cy: 2000",
+    "The payroll for 2026-08-25:",
+    "  Ann: 5500",
+    "  Bob's back pay for 2026-07-25: paid 3000, due 3100, owed 100",
   ]
 }
