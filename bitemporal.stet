@@ -10,7 +10,7 @@
 pub module
 
 import sorted { SortedMap }
-import ./history { History, scan }
+import ./history { History, is_backward, scan }
 import ./journal { Journal }
 import ./period as periods
 import ./report
@@ -65,6 +65,15 @@ pub type BitemporalMap<K: Key + Ordered + Copy + Owned, Value: Owned, Time: Key 
   claim every key: K {
     every write in @writes_to(key) {
       @latest_recorded is some(latest) and write.recorded <= latest
+    }
+  }
+
+  // The journal has every write, under its key's number.
+  claim @journal.ends_by(@latest_recorded)
+  claim every key: K {
+    if @histories.get(key) is some(found) {
+      @journal.keys.get(found.key_number) == key
+        and every write in found.writes { @journal.has(found.key_number, write.recorded) }
     }
   }
 
@@ -339,9 +348,43 @@ pub fn BitemporalMap.revisions(
 ) -> List<Revision<K, Value, Time, Known>> fails BackwardReport<Known> {
   from self
 
+  claim never panics
+  claim terminates
+  claim fails == is_backward(since, known_at)
+  claim if fails BackwardReport(e) { e.since == since and e.known_at == known_at }
+  claim if succeeds { report.are_in_order(result) }
+  claim if succeeds {
+    every entry in result {
+      report.is_revision(entry, @writes_to(entry.key), since, known_at, within)
+    }
+  }
+
+  claim if succeeds {
+    every key: K {
+      report.has_every_change(result, key, @writes_to(key), since, known_at, within)
+    }
+  }
+
   refuse_if_backward(since, known_at)
+  keys = @journal.keys_written(since, known_at)
+  prove every key: K {
+    every time: Time {
+      if report.has_changed(@writes_to(key), time, since, known_at) { keys.has(key) }
+    }
+  }
+
   var entries = List<Revision<K, Value, Time, Known>>()
-  for key in @journal.keys_written(since, known_at) {
+  for at, key in keys {
+    invariant report.are_in_order(entries)
+    invariant every entry in entries { at == keys.size or entry.key < keys[at] }
+    invariant every entry in entries {
+      report.is_revision(entry, @writes_to(entry.key), since, known_at, within)
+    }
+
+    invariant every done in 0..at {
+      report.has_every_change(entries, keys[done], @writes_to(keys[done]), since, known_at, within)
+    }
+
     entries.append(@revisions_of(key, since, known_at, within))
   }
 
@@ -357,6 +400,21 @@ pub fn BitemporalMap.revisions_of(
   within: Period<Time>? = none,
 ) -> List<Revision<K, Value, Time, Known>> fails BackwardReport<Known> {
   from self
+
+  claim never panics
+  claim terminates
+  claim fails == is_backward(since, known_at)
+  claim if fails BackwardReport(e) { e.since == since and e.known_at == known_at }
+  claim if succeeds { report.are_in_order(result) }
+  claim if succeeds {
+    every entry in result {
+      entry.key == key and report.is_revision(entry, @writes_to(key), since, known_at, within)
+    }
+  }
+
+  claim if succeeds {
+    report.has_every_change(result, key, @writes_to(key), since, known_at, within)
+  }
 
   refuse_if_backward(since, known_at)
   report.compare(key, @histories.get(key) else return [], since, known_at, within)

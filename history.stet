@@ -8,7 +8,7 @@
 
 part proofs/history
 
-import ./period as periods { Period }
+import ./period as periods { Period, is_between }
 import ./steps { Reign, Step }
 
 // A larger number saves memory, and gives each search more runs to try.
@@ -41,7 +41,7 @@ type RunLength = Size where it > 0
 
 // The steps of a run of writes.
 type Summary<Time: Key + Ordered + Copy + Owned> { length: RunLength, steps: List<Step<Time>> }
-  claim steps.is_ordered(@steps)
+  claim steps.is_ordered(@steps) and steps.has_no_repeats(@steps)
 
 pub type History<Value: Owned, Time: Key + Ordered + Copy + Owned, Known: Key + Ordered + Copy + Owned> {
   pub readonly key_number: Size,  // What the map's journal calls this key.
@@ -65,7 +65,7 @@ pub fn History.add(edit self, take write: Write<Value, Time, Known>) {
   proved require every earlier in @writes { earlier.recorded <= write.recorded }
 
   claim never panics
-  claim identical(@writes, old @writes + [old write])
+  claim identical(@writes, old @writes + [old write]) and @key_number == old @key_number
 
   @writes.push(write)
   count = @writes.size
@@ -160,8 +160,24 @@ pub fn History.known(self, known_at: Known?) -> [Write<Value, Time, Known>] {
 // Returns the steps of the writes that were recorded after `since`, and known at `known_at`. Here a
 // `since` of none comes before every write.
 pub fn History.steps_since(self, since: Known?, known_at: Known?) -> List<Step<Time>> {
+  proved require not is_backward(since, known_at)
+
+  claim steps.is_ordered(result) and steps.has_no_repeats(result)
+  claim every time: Time {
+    steps.winner_of(result, time) == new_source(@writes, time, since, known_at)
+  }
+
   first = if since is none { 0 } else { @count_known(since) }
-  flatten(@writes, @summaries, first, @count_known(known_at))
+  end = @count_known(known_at)
+  prove first <= end by { prove first == 0 or @writes[first - 1].is_known(known_at) }
+  flat = flatten(@writes, @summaries, first, end)
+  prove every time: Time {
+    steps.winner_of(flat, time) == new_source(@writes, time, since, known_at)
+  } by {
+    winner_is_new_source(steps.winner_of(flat, time), @writes, first, end, time, since, known_at)
+  }
+
+  flat
 }
 
 // Returns the position of the last write that covers `at`, among the first `count`.
@@ -208,10 +224,20 @@ pub fn History.get(self, at: Time, known_at: Known?) -> read Value? {
 // Returns the write that gives the answer at one time, and when it stops doing so. The search ends
 // at that write's run, so it never meets the older writes that are hidden under it.
 pub fn History.reign_at(self, at: Time, known_at: Known?) -> Reign<Time> {
+  claim terminates
+  claim source(@writes, at, known_at) == result.winner
+  claim if result.end is some(end) { at < end and source(@writes, end, known_at) != result.winner }
+  claim every time: Time {
+    if is_between(time, at, result.end) { source(@writes, time, known_at) == result.winner }
+  }
+
   count = @count_known(known_at)
-  var left: Int = count, end: Time? = none
-  while left > 0 {
+  var left: Int = count, reign = Reign<Time> { winner: none, end: none }
+  while left > 0 and reign.winner is none {
     decreases left
+
+    // `reign` is always right for the writes that have been passed so far.
+    invariant 0 <= left <= count and is_reign(reign, @writes, left, count, at)
 
     (length, run) = if summary_ending(@summaries, left) is some(summary) {
       (summary.length, steps.reign_at(summary.steps, at))
@@ -219,12 +245,18 @@ pub fn History.reign_at(self, at: Time, known_at: Known?) -> Reign<Time> {
       (1, steps.reign_in_period(@writes[left - 1].period, left - 1, at))
     }
 
+    prove is_reign(run, @writes, left - length, left, at)
     left -= length
-    end = periods.earlier_end(end, run.end)
-    if run.winner is not none { return Reign { winner: run.winner, end } }
+    reign = Reign { winner: run.winner, end: periods.earlier_end(reign.end, run.end) }
   }
 
-  Reign { winner: none, end }
+  prove is_reign(reign, @writes, 0, count, at)
+  prove every time: Time {
+    is_winner(reign.winner, @writes, 0, count, time)
+      == (source(@writes, time, known_at) == reign.winner)
+  }
+
+  reign
 }
 
 pub fn History.corrections(
@@ -342,6 +374,38 @@ pub spec fn source<Value: Owned, Time: Key + Ordered + Copy + Owned, Known: Key 
   known_at: Known?,
 ) -> Int? {
   writes.find_last_where(write => write.applies(at, known_at))
+}
+
+// The same for a report's first moment, where none means that nothing was known yet.
+pub spec fn old_source<Value: Owned, Time: Key + Ordered + Copy + Owned, Known: Key + Ordered + Copy + Owned>(
+  writes: [Write<Value, Time, Known>],
+  at: Time,
+  since: Known?,
+) -> Int? {
+  if since is none { none } else { source(writes, at, since) }
+}
+
+// The position of the write that a scan takes at a report's second moment, if it took another or
+// none at the first.
+pub spec fn new_source<Value: Owned, Time: Key + Ordered + Copy + Owned, Known: Key + Ordered + Copy + Owned>(
+  writes: [Write<Value, Time, Known>],
+  at: Time,
+  since: Known?,
+  known_at: Known?,
+) -> Int? {
+  if source(writes, at, known_at) == old_source(writes, at, since) {
+    none
+  } else {
+    source(writes, at, known_at)
+  }
+}
+
+// Whether a report's first moment is after its second.
+pub spec fn is_backward<Known: Key + Ordered + Copy + Owned>(
+  since: Known?,
+  known_at: Known?,
+) -> Bool {
+  since is some(first) and known_at is some(second) and first > second
 }
 
 // Whether one write gives the answer all through a segment, which has that write's value and

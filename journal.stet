@@ -1,6 +1,8 @@
 // Which key each of a map's writes went to, in the order recorded. With it, a report of the whole
 // map visits only the keys that were written between its two moments.
 
+import ./history { is_backward }
+
 // A line has its key's number, so that a long key isn't stored again for each write.
 type Line<Known: Key + Ordered + Copy + Owned> { key_number: Size, recorded: Known }
 
@@ -8,11 +10,26 @@ pub type Journal<K: Key + Ordered + Copy + Owned, Known: Key + Ordered + Copy + 
   pub readonly keys: List<K>,  // In the order first written. A key's number is its position.
   lines: List<Line<Known>>,
 }
+  claim every line in @lines { line.key_number < @keys.size }
+  claim every later in 0..@lines.size {
+    every earlier in 0..later { @lines[earlier].recorded <= @lines[later].recorded }
+  }
 
 pub fn Journal.new() -> Journal<K, Known> { Journal { keys: [], lines: [] } }
 
 // Notes a write to `key`. A key that's new has to come with the next number.
 pub fn Journal.add(edit self, key: K, key_number: Size, take recorded: Known) {
+  proved require key_number == @keys.size or @keys.get(key_number) == key
+  proved require @ends_by(recorded)
+
+  claim @keys == if key_number == (old @keys).size { old @keys + [key] } else { old @keys }
+  claim @ends_by(old recorded) and @has(key_number, old recorded)
+  claim every number: Size {
+    every moment: Known {
+      if (old self).has(number, moment) { @has(number, moment) }
+    }
+  }
+
   if key_number == @keys.size { @keys.push(key) }
   @lines.push(Line { key_number, recorded })
 }
@@ -21,12 +38,46 @@ pub fn Journal.add(edit self, key: K, key_number: Size, take recorded: Known) {
 // leaves that end open.
 pub fn Journal.keys_written(self, since: Known?, known_at: Known?) -> List<read K> {
   from self
+  proved require not is_backward(since, known_at)
+
+  claim every later in 0..result.size {
+    every earlier in 0..later { result[earlier] < result[later] }
+  }
+
+  claim every number in 0..@keys.size {
+    every moment: Known {
+      if @has(number, moment)
+          and (since is not some(first) or first < moment)
+          and (known_at is not some(second) or moment <= second) {
+        result.has(@keys[number])
+      }
+    }
+  }
 
   first = @lines.partition_point(line => since is some(moment) and line.recorded <= moment)
   end = @lines.partition_point(line => known_at is not some(moment) or line.recorded <= moment)
   var keys = List<read K>()
-  for line in @lines[first..end] { keys.push(@keys[line.key_number]) }
+  prove first <= end by {
+    prove first == 0 or known_at is not some(moment) or @lines[first - 1].recorded <= moment
+  }
+
+  for at in first..end {
+    invariant every done in first..at { keys.has(@keys[@lines[done].key_number]) }
+
+    keys.push(@keys[@lines[at].key_number])
+  }
+
   keys.sort()
   keys.dedup()
   keys
+}
+
+// Whether the key with this number was written at a moment.
+pub spec fn Journal.has(self, key_number: Int, recorded: Known) -> Bool {
+  any line in @lines { line.key_number == key_number and line.recorded == recorded }
+}
+
+// Whether nothing was recorded after `moment`. If that's none, nothing was recorded at all.
+pub spec fn Journal.ends_by(self, moment: Known?) -> Bool {
+  every line in @lines { moment is some(latest) and line.recorded <= latest }
 }

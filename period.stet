@@ -60,3 +60,12 @@ pub fn Period.covers(self, time: Time) -> Bool {
 
   @start <= time and (@end is not some(end) or time < end)
 }
+
+// Whether `time` is at or after `start`, and before any `end`.
+pub spec fn is_between<Time: Key + Ordered + Copy + Owned>(
+  time: Time,
+  start: Time,
+  end: Time?,
+) -> Bool {
+  start <= time and (end is not some(bound) or time < bound)
+}

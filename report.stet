@@ -1,7 +1,9 @@
 // Compares what one key's history said at two recording moments.
 
-import ./history { History }
-import ./period as periods { Period }
+part proofs/report
+
+import ./history { History, Write, is_backward, new_source, old_source, source }
+import ./period as periods { Period, is_between }
 import ./steps { Reign }
 
 // What one moment knew of a stretch of time. After a withdrawal, it has that write's `recorded` and
@@ -13,7 +15,7 @@ pub data Side<Value: Owned, Known: Key + Ordered + Copy + Owned> {
 
 // A stretch of time over which a different write gives a key's answer at the second moment than at
 // the first. At least one side has a value, and the two values may be equal.
-pub data Revision<K: Owned, Value: Owned, Time: Key + Ordered + Copy + Owned, Known: Key + Ordered + Copy + Owned> {
+pub data Revision<K: Key + Ordered + Copy + Owned, Value: Owned, Time: Key + Ordered + Copy + Owned, Known: Key + Ordered + Copy + Owned> {
   key: K,
   period: Period<Time>,
   before: Side<Value, Known>,
@@ -29,12 +31,40 @@ pub fn compare<K: Key + Ordered + Copy + Owned, Value: Owned, Time: Key + Ordere
   within: Period<Time>?,
 ) -> List<Revision<K, Value, Time, Known>> {
   from history
+  proved require not is_backward(since, known_at)
+
+  claim terminates
+  claim are_in_order(result)
+  claim every entry in result {
+    entry.key == key and is_revision(entry, history.writes, since, known_at, within)
+  }
+
+  claim has_every_change(result, key, history.writes, since, known_at, within)
 
   news = history.steps_since(since, known_at)
   limit = within?.end
   var revisions = List<Revision<K, Value, Time, Known>>()
   var next: Time? = within?.start else news.first()?.start
   while next is some(start) and next != limit {
+    decreases bounds_ahead(history.writes, next, limit)
+    invariant next is not some(here) or next == limit or is_asked(here, within)
+    invariant are_in_order(revisions)
+    invariant every entry in revisions {
+      entry.key == key and is_revision(entry, history.writes, since, known_at, within)
+    }
+
+    invariant every entry in revisions {
+      next is not some(here) or (entry.period.end is some(end) and end <= here)
+    }
+
+    invariant every time: Time {
+      if (next is not some(here) or time < here)
+          and is_asked(time, within)
+          and has_changed(history.writes, time, since, known_at) {
+        any entry in revisions { entry.period.covers(time) }
+      }
+    }
+
     newer = steps.reign_at(news, start)
     var end = periods.earlier_end(newer.end, limit)
     if newer.winner is not none {
@@ -51,6 +81,10 @@ pub fn compare<K: Key + Ordered + Copy + Owned, Value: Owned, Time: Key + Ordere
       }
     }
 
+    proof if end is some(stop) and end != limit {
+      change_passes_bound(history.writes, start, stop, since, known_at)
+    }
+
     next = end
   }
 
@@ -63,4 +97,105 @@ fn side_of<Value: Owned, Time: Key + Ordered + Copy + Owned, Known: Key + Ordere
 ) -> Side<Value, Known> {
   write = history.writes[position else return Side { value: none, recorded: none }]
   Side { value: write.value, recorded: write.recorded }
+}
+
+// The claims are written in terms of these definitions, which are never compiled.
+
+pub spec fn is_asked<Time: Key + Ordered + Copy + Owned>(
+  time: Time,
+  within: Period<Time>?,
+) -> Bool {
+  within is not some(period) or period.covers(time)
+}
+
+// The positions of the writes that scans take at a report's two moments.
+pub spec fn sources<Value: Owned, Time: Key + Ordered + Copy + Owned, Known: Key + Ordered + Copy + Owned>(
+  writes: [Write<Value, Time, Known>],
+  at: Time,
+  since: Known?,
+  known_at: Known?,
+) -> (Int?, Int?) {
+  (old_source(writes, at, since), source(writes, at, known_at))
+}
+
+// Whether different writes give the two answers, and at least one of those is a value.
+pub spec fn has_changed<Value: Owned, Time: Key + Ordered + Copy + Owned, Known: Key + Ordered + Copy + Owned>(
+  writes: [Write<Value, Time, Known>],
+  at: Time,
+  since: Known?,
+  known_at: Known?,
+) -> Bool {
+  (before, after) = sources(writes, at, since, known_at)
+  before != after and (has_value(writes, before) or has_value(writes, after))
+}
+
+spec fn has_value<Value: Owned, Time: Key + Ordered + Copy + Owned, Known: Key + Ordered + Copy + Owned>(
+  writes: [Write<Value, Time, Known>],
+  position: Int?,
+) -> Bool {
+  position is some(at) and writes.get(at) is some(write) and write.value is not none
+}
+
+// Whether a side has the value and the moment of the write at `position`, or neither if it's none.
+spec fn is_side<Value: Owned, Time: Key + Ordered + Copy + Owned, Known: Key + Ordered + Copy + Owned>(
+  side: Side<Value, Known>,
+  writes: [Write<Value, Time, Known>],
+  position: Int?,
+) -> Bool {
+  at = position else return side.value is none and side.recorded is none
+  writes.get(at) is some(write)
+    and identical(side.value, write.value)
+    and side.recorded == write.recorded
+}
+
+// Whether an entry tells of a change that was asked about, and has its two sides. The same two
+// writes give the answers all through it, and it ends only where that stops or `within` ends.
+pub spec fn is_revision<K: Key + Ordered + Copy + Owned, Value: Owned, Time: Key + Ordered + Copy + Owned, Known: Key + Ordered + Copy + Owned>(
+  entry: Revision<K, Value, Time, Known>,
+  writes: [Write<Value, Time, Known>],
+  since: Known?,
+  known_at: Known?,
+  within: Period<Time>?,
+) -> Bool {
+  pair = sources(writes, entry.period.start, since, known_at)
+  has_changed(writes, entry.period.start, since, known_at)
+    and is_side(entry.before, writes, pair.0)
+    and is_side(entry.after, writes, pair.1)
+    and (entry.period.end is not some(end)
+      or not is_asked(end, within)
+      or sources(writes, end, since, known_at) != pair)
+    and every time: Time {
+      if entry.period.covers(time) {
+        is_asked(time, within) and sources(writes, time, since, known_at) == pair
+      }
+    }
+}
+
+// Whether each time that was asked about, and has changed for `key`, is in one of its entries.
+pub spec fn has_every_change<K: Key + Ordered + Copy + Owned, Value: Owned, Time: Key + Ordered + Copy + Owned, Known: Key + Ordered + Copy + Owned>(
+  entries: [Revision<K, Value, Time, Known>],
+  key: K,
+  writes: [Write<Value, Time, Known>],
+  since: Known?,
+  known_at: Known?,
+  within: Period<Time>?,
+) -> Bool {
+  every time: Time {
+    if is_asked(time, within) and has_changed(writes, time, since, known_at) {
+      any entry in entries { entry.key == key and entry.period.covers(time) }
+    }
+  }
+}
+
+// Whether entries are in order of key and then of time, and don't overlap.
+pub spec fn are_in_order<K: Key + Ordered + Copy + Owned, Value: Owned, Time: Key + Ordered + Copy + Owned, Known: Key + Ordered + Copy + Owned>(
+  entries: [Revision<K, Value, Time, Known>],
+) -> Bool {
+  every later in 0..entries.size {
+    every earlier in 0..later { entries[earlier].precedes(entries[later]) }
+  }
+}
+
+pub spec fn Revision.precedes(self, other: Revision<K, Value, Time, Known>) -> Bool {
+  @key < other.key or (@key == other.key and @period.end is some(end) and end <= other.period.start)
 }

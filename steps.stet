@@ -1,6 +1,6 @@
 // Flattens overlapping writes into a list of steps, which says who wins at each time.
 
-import ./period { Period }
+import ./period { Period, is_between }
 
 // From `start` until the next step, the winner is the write at this position in its key's history.
 // It's none where no write applies, which is also so before the first step.
@@ -37,7 +37,24 @@ pub fn winner_at<Time: Key + Ordered + Copy + Owned>(steps: [Step<Time>], at: Ti
 }
 
 pub fn reign_at<Time: Key + Ordered + Copy + Owned>(steps: [Step<Time>], at: Time) -> Reign<Time> {
+  proved require is_ordered(steps), has_no_repeats(steps)
+
+  claim if result.end is some(end) { at < end and winner_of(steps, end) != result.winner }
+  claim every time: Time {
+    if is_between(time, at, result.end) { winner_of(steps, time) == result.winner }
+  }
+
+  claim winner_of(steps, at) == result.winner
+
   begun = steps.partition_point(step => step.start <= at)
+  proof if begun > 0 { step_holds_until_next(steps, begun - 1) }
+  proof if begun < steps.size { step_holds_until_next(steps, begun) }
+  prove every time: Time {
+    if begun == 0 and is_between(time, at, steps.get(0)?.start) { winner_of(steps, time) is none }
+  } by {
+    later_steps_are_ignored(steps, 0, time)
+  }
+
   Reign { winner: last_winner(steps[..begun]), end: steps.get(begun)?.start }
 }
 
@@ -106,9 +123,10 @@ pub spec fn is_ordered<Time: Key + Ordered + Copy + Owned>(steps: [Step<Time>]) 
   }
 }
 
-// Whether each step changes the winner.
+// Whether each step changes the winner, which is none before the first.
 pub spec fn has_no_repeats<Time: Key + Ordered + Copy + Owned>(steps: [Step<Time>]) -> Bool {
-  every later in 1..steps.size { steps[later - 1].winner != steps[later].winner }
+  (steps.size == 0 or steps[0].winner is not none)
+    and every later in 1..steps.size { steps[later - 1].winner != steps[later].winner }
 }
 
 // What a list of steps means: the winner at a time is that of the last step that has begun.

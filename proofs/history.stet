@@ -30,6 +30,23 @@ spec fn sums_up<Value: Owned, Time: Key + Ordered + Copy + Owned, Known: Key + O
   }
 }
 
+// Whether `reign` has the winner among the writes in `first..end` from `at` on, and ends just where
+// that changes.
+spec fn is_reign<Value: Owned, Time: Key + Ordered + Copy + Owned, Known: Key + Ordered + Copy + Owned>(
+  reign: Reign<Time>,
+  writes: [Write<Value, Time, Known>],
+  first: Int,
+  end: Int,
+  at: Time,
+) -> Bool {
+  is_winner(reign.winner, writes, first, end, at)
+    and (reign.end is not some(stop)
+      or (at < stop and not is_winner(reign.winner, writes, first, end, stop)))
+    and every time: Time {
+      if is_between(time, at, reign.end) { is_winner(reign.winner, writes, first, end, time) }
+    }
+}
+
 // How many writes are in the run that ends after `count` of them.
 spec fn run_ending(count: Int) -> Int {
   claim result >= 1
@@ -88,6 +105,24 @@ proof fn winner_is_source<Value: Owned, Time: Key + Ordered + Copy + Owned, Know
   require every position, write in writes { write.is_known(known_at) == (position < count) }
 
   claim winner == source(writes, at, known_at)
+}
+
+proof fn winner_is_new_source<Value: Owned, Time: Key + Ordered + Copy + Owned, Known: Key + Ordered + Copy + Owned>(
+  winner: Int?,
+  writes: [Write<Value, Time, Known>],
+  first: Int,
+  end: Int,
+  at: Time,
+  since: Known?,
+  known_at: Known?,
+) {
+  require is_winner(winner, writes, first, end, at)
+  require every position, write in writes { write.is_known(known_at) == (position < end) }
+  require every position, write in writes {
+    (since is not none and write.is_known(since)) == (position < first)
+  }
+
+  claim winner == new_source(writes, at, since, known_at)
 }
 
 proof fn stretches_show_answers<Value: Owned, Time: Key + Ordered + Copy + Owned, Known: Key + Ordered + Copy + Owned>(

@@ -245,7 +245,7 @@ data Told<K: Owned, Value: Owned, Time: Key + Ordered + Copy + Owned, Known: Own
   after: (Value?, Known?),
 }
 
-fn told_by<K: Copy + Owned, Value: Copy + Owned, Time: Key + Ordered + Copy + Owned, Known: Key + Ordered + Copy + Owned>(
+fn told_by<K: Key + Ordered + Copy + Owned, Value: Copy + Owned, Time: Key + Ordered + Copy + Owned, Known: Key + Ordered + Copy + Owned>(
   report: [Revision<K, Value, Time, Known>],
 ) -> List<Told<K, Value, Time, Known>> {
   report.map(entry => Told<K, Value, Time, Known> {

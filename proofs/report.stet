@@ -1,0 +1,55 @@
+// Why a report's walk ends: each stretch passes the start or the end of some write.
+
+part of report
+
+// How many of the writes' starts and ends come after a time.
+spec fn bounds_after<Value: Owned, Time: Key + Ordered + Copy + Owned, Known: Key + Ordered + Copy + Owned>(
+  writes: [Write<Value, Time, Known>],
+  at: Time,
+) -> Int {
+  claim result >= 0
+
+  last = writes.last() else return 0
+  bounds_after(writes[..writes.size - 1], at)
+    + (if at < last.period.start { 1 } else { 0 })
+    + (if last.period.end is some(end) and at < end { 1 } else { 0 })
+}
+
+spec fn bounds_ahead<Value: Owned, Time: Key + Ordered + Copy + Owned, Known: Key + Ordered + Copy + Owned>(
+  writes: [Write<Value, Time, Known>],
+  next: Time?,
+  limit: Time?,
+) -> Int {
+  if next is some(at) and next != limit { 1 + bounds_after(writes, at) } else { 0 }
+}
+
+proof fn cover_changes_at_bound<Value: Owned, Time: Key + Ordered + Copy + Owned, Known: Key + Ordered + Copy + Owned>(
+  writes: [Write<Value, Time, Known>],
+  start: Time,
+  end: Time,
+) {
+  require start < end
+
+  claim bounds_after(writes, end) <= bounds_after(writes, start)
+  claim bounds_after(writes, end) < bounds_after(writes, start)
+    or every write in writes { write.period.covers(start) == write.period.covers(end) }
+
+  if writes.size > 0 {
+    cover_changes_at_bound(writes[..writes.size - 1], start, end)
+  }
+}
+
+proof fn change_passes_bound<Value: Owned, Time: Key + Ordered + Copy + Owned, Known: Key + Ordered + Copy + Owned>(
+  writes: [Write<Value, Time, Known>],
+  start: Time,
+  end: Time,
+  since: Known?,
+  known_at: Known?,
+) {
+  require start < end,
+    sources(writes, start, since, known_at) != sources(writes, end, since, known_at)
+
+  claim bounds_after(writes, end) < bounds_after(writes, start)
+
+  cover_changes_at_bound(writes, start, end)
+}
