@@ -3,8 +3,9 @@
 
 part proofs/past
 
-import ./history { are_apart, is_stretch, scan, shown_at, source }
-import ./bitemporal { BitemporalMap, Change, Period, Segment, Write, writes_among }
+import ./history { are_apart, is_backward, is_stretch, scan, shown_at, source }
+import ./bitemporal { BitemporalMap, Change, Period, Revision, Segment, Write, writes_among }
+import ./report { are_in_order, has_every_change, is_revision, sources }
 
 pub type Numbers = BitemporalMap<Int, Int, Int, Int>
 
@@ -48,12 +49,14 @@ spec fn is_all_after(action: Action, moment: Int) -> Bool {
   }
 }
 
+// All that any query is asked, apart from its `known_at`.
+pub data Question { key: Int, at: Int, since: Int?, within: Period<Int>? }
+
 // No write or batch changes what any query reports for a moment before its own.
 pub fn writes_spare_the_past(
   edit map: Numbers,
   action: Action,
-  key: Int,
-  at: Int,
+  question: Question,
   known_at: Int,
 ) -> Bool {
   proved require is_all_after(action, known_at)
@@ -62,7 +65,7 @@ pub fn writes_spare_the_past(
 
   before = copy map
   act(edit map, action, known_at)
-  report_the_same(map, before, key, at, known_at)
+  report_the_same(map, before, question, known_at)
 }
 
 // Once a moment is closed or before the latest write, no calls of any kind change what any query
@@ -70,8 +73,7 @@ pub fn writes_spare_the_past(
 pub fn past_is_final(
   edit map: Numbers,
   actions: [Action],
-  key: Int,
-  at: Int,
+  question: Question,
   known_at: Int,
 ) -> Bool {
   proved require (map.latest_recorded is some(latest) and known_at < latest)
@@ -86,7 +88,7 @@ pub fn past_is_final(
     act(edit map, action, known_at)
   }
 
-  report_the_same(map, before, key, at, known_at)
+  report_the_same(map, before, question, known_at)
 }
 
 // So closing a moment makes it final, along with every earlier one.
@@ -94,8 +96,7 @@ pub fn closed_moment_is_final(
   edit map: Numbers,
   closed: Int,
   actions: [Action],
-  key: Int,
-  at: Int,
+  question: Question,
   known_at: Int,
 ) -> Bool {
   proved require known_at <= closed
@@ -103,30 +104,30 @@ pub fn closed_moment_is_final(
   claim result
 
   map.close_through(closed)
-  past_is_final(edit map, actions, key, at, known_at)
+  past_is_final(edit map, actions, question, known_at)
 }
 
 // Closing changes no query's answer, whatever the moment.
 pub fn closing_changes_no_answer(
   edit map: Numbers,
   closed: Int,
-  key: Int,
-  at: Int,
+  question: Question,
   known_at: Int?,
 ) -> Bool {
   claim result
 
   before = copy map
   map.close_through(closed)
-  report_the_same(map, before, key, at, known_at)
+  report_the_same(map, before, question, known_at)
 }
 
 // Asks both maps every query.
-fn report_the_same(map: Numbers, before: Numbers, key: Int, at: Int, known_at: Int?) -> Bool {
+fn report_the_same(map: Numbers, before: Numbers, question: Question, known_at: Int?) -> Bool {
   proved require only_adds_after(map, before, known_at)
 
   claim result
 
+  Question { key, at, .. } = question
   (timeline, old_timeline) = (map.timeline(key, known_at), before.timeline(key, known_at))
   prove timeline == old_timeline by {
     timelines_agree(timeline, map.writes_to(key), old_timeline, before.writes_to(key), known_at)
@@ -149,6 +150,36 @@ fn report_the_same(map: Numbers, before: Numbers, key: Int, at: Int, known_at: I
     and timeline == old_timeline
     and snapshot == old_snapshot
     and keys == old_keys
+    and tell_the_same_changes(map, before, question, known_at)
+}
+
+// Asks both maps for both reports. One that runs backward is refused alike by every map.
+fn tell_the_same_changes(
+  map: Numbers,
+  before: Numbers,
+  question: Question,
+  known_at: Int?,
+) -> Bool {
+  proved require only_adds_after(map, before, known_at)
+
+  claim result
+
+  Question { key, since, within, .. } = question
+  if since is some(first) and known_at is some(second) and first > second { return true }
+
+  whole = map.revisions(since, known_at, within) catch _ { return false }
+  old_whole = before.revisions(since, known_at, within) catch _ { return false }
+  prove whole == old_whole by {
+    reports_agree(whole, map, old_whole, before, none, since, known_at, within)
+  }
+
+  own = map.revisions_of(key, since, known_at, within) catch _ { return false }
+  old_own = before.revisions_of(key, since, known_at, within) catch _ { return false }
+  prove own == old_own by {
+    reports_agree(own, map, old_own, before, key, since, known_at, within)
+  }
+
+  whole == old_whole and own == old_own
 }
 
 // Whether `map` has all the writes of `before`, and any others were recorded after `moment`. If

@@ -124,3 +124,122 @@ proof fn shown_is_covered(segments: [Segment<Int, Int, Int>], time: Int) {
 
   claim any segment in segments { segment.period.covers(time) }
 }
+
+// All that a report claims of its result. It's of the whole map, or else of `only` one key.
+spec fn is_report(
+  entries: [Revision<Int, Int, Int, Int>],
+  map: Numbers,
+  only: Int?,
+  since: Int?,
+  known_at: Int?,
+  within: Period<Int>?,
+) -> Bool {
+  are_in_order(entries)
+    and every entry in entries {
+      (only is none or only == entry.key)
+        and is_revision(entry, map.writes_to(entry.key), since, known_at, within)
+    }
+    and every key: Int {
+      if only is none or only == key {
+        has_every_change(entries, key, map.writes_to(key), since, known_at, within)
+      }
+    }
+}
+
+proof fn reports_agree(
+  entries: [Revision<Int, Int, Int, Int>],
+  map: Numbers,
+  old_entries: [Revision<Int, Int, Int, Int>],
+  before: Numbers,
+  only: Int?,
+  since: Int?,
+  known_at: Int?,
+  within: Period<Int>?,
+) {
+  require is_report(entries, map, only, since, known_at, within),
+    is_report(old_entries, before, only, since, known_at, within)
+  require only_adds_after(map, before, known_at), not is_backward(since, known_at)
+
+  claim entries == old_entries
+
+  // The added writes give no answer at either moment, so both are reports of the old map.
+  prove every key: Int {
+    every time: Int {
+      sources(map.writes_to(key), time, since, known_at)
+        == sources(before.writes_to(key), time, since, known_at)
+    }
+  } by {
+    sources_agree(map.writes_to(key), before.writes_to(key), since, known_at)
+  }
+
+  prove is_report(entries, before, only, since, known_at, within)
+
+  prove every entry in entries { old_entries.has(entry) } by {
+    entry_is_in_both(entry, entries, old_entries, before, only, since, known_at, within)
+  }
+
+  prove every entry in old_entries { entries.has(entry) } by {
+    entry_is_in_both(entry, old_entries, entries, before, only, since, known_at, within)
+  }
+
+  same_members_sorted(
+    entries,
+    old_entries,
+    (a, b) => a.key < b.key or (a.key == b.key and a.period.start < b.period.start),
+  )
+}
+
+proof fn sources_agree(
+  writes: [Write<Int, Int, Int>],
+  before: [Write<Int, Int, Int>],
+  since: Int?,
+  known_at: Int?,
+) {
+  require extends(writes, before, known_at), not is_backward(since, known_at)
+
+  claim every time: Int {
+    sources(writes, time, since, known_at) == sources(before, time, since, known_at)
+  }
+}
+
+// Of two reports of one map, each has an entry that covers the start of any entry of the other. One
+// that started earlier would have run on into it, so they start together, and so end together.
+proof fn entry_is_in_both(
+  entry: Revision<Int, Int, Int, Int>,
+  entries: [Revision<Int, Int, Int, Int>],
+  others: [Revision<Int, Int, Int, Int>],
+  map: Numbers,
+  only: Int?,
+  since: Int?,
+  known_at: Int?,
+  within: Period<Int>?,
+) {
+  require is_report(entries, map, only, since, known_at, within),
+    is_report(others, map, only, since, known_at, within)
+  require entries.has(entry)
+
+  claim others.has(entry)
+
+  prove entry.period.covers(entry.period.start)
+  prove any other in others {
+    other.key == entry.key and other.period.covers(entry.period.start)
+  }
+
+  if others.first_where(found => found.key == entry.key and found.period.covers(entry.period.start))
+      is some(other) {
+    prove other.period.covers(other.period.start)
+    prove any first in entries {
+      first.key == entry.key and first.period.covers(other.period.start)
+    }
+
+    if entries.first_where(
+      found => found.key == entry.key and found.period.covers(other.period.start)
+    ) is some(first) {
+      prove first.period.covers(entry.period.start)
+      prove first == entry
+      prove other.period.start == entry.period.start
+      prove other.period.end == entry.period.end
+      prove other == entry
+    }
+  }
+}
