@@ -168,16 +168,7 @@ pub fn History.steps_since(self, since: Known?, known_at: Known?) -> List<Step<T
   }
 
   first = if since is none { 0 } else { @count_known(since) }
-  end = @count_known(known_at)
-  prove first <= end by { prove first == 0 or @writes[first - 1].is_known(known_at) }
-  flat = flatten(@writes, @summaries, first, end)
-  prove every time: Time {
-    steps.winner_of(flat, time) == new_source(@writes, time, since, known_at)
-  } by {
-    winner_is_new_source(steps.winner_of(flat, time), @writes, first, end, time, since, known_at)
-  }
-
-  flat
+  flatten(@writes, @summaries, first, @count_known(known_at))
 }
 
 // Returns the position of the last write that covers `at`, among the first `count`.

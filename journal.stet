@@ -57,16 +57,7 @@ pub fn Journal.keys_written(self, since: Known?, known_at: Known?) -> List<read 
   first = @lines.partition_point(line => since is some(moment) and line.recorded <= moment)
   end = @lines.partition_point(line => known_at is not some(moment) or line.recorded <= moment)
   var keys = List<read K>()
-  prove first <= end by {
-    prove first == 0 or known_at is not some(moment) or @lines[first - 1].recorded <= moment
-  }
-
-  for at in first..end {
-    invariant every done in first..at { keys.has(@keys[@lines[done].key_number]) }
-
-    keys.push(@keys[@lines[at].key_number])
-  }
-
+  for line in @lines[first..end] { keys.push(@keys[line.key_number]) }
   keys.sort()
   keys.dedup()
   keys

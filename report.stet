@@ -48,6 +48,8 @@ pub fn compare<K: Key + Ordered + Copy + Owned, Value: Owned, Time: Key + Ordere
   while next is some(start) and next != limit {
     decreases bounds_ahead(history.writes, next, limit)
     invariant next is not some(here) or next == limit or is_asked(here, within)
+
+    // The entries so far are right, end by `next`, and have every change before it.
     invariant are_in_order(revisions)
     invariant every entry in revisions {
       entry.key == key and is_revision(entry, history.writes, since, known_at, within)

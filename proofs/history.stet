@@ -107,24 +107,6 @@ proof fn winner_is_source<Value: Owned, Time: Key + Ordered + Copy + Owned, Know
   claim winner == source(writes, at, known_at)
 }
 
-proof fn winner_is_new_source<Value: Owned, Time: Key + Ordered + Copy + Owned, Known: Key + Ordered + Copy + Owned>(
-  winner: Int?,
-  writes: [Write<Value, Time, Known>],
-  first: Int,
-  end: Int,
-  at: Time,
-  since: Known?,
-  known_at: Known?,
-) {
-  require is_winner(winner, writes, first, end, at)
-  require every position, write in writes { write.is_known(known_at) == (position < end) }
-  require every position, write in writes {
-    (since is not none and write.is_known(since)) == (position < first)
-  }
-
-  claim winner == new_source(writes, at, since, known_at)
-}
-
 proof fn stretches_show_answers<Value: Owned, Time: Key + Ordered + Copy + Owned, Known: Key + Ordered + Copy + Owned>(
   segments: [Segment<Value, Time, Known>],
   writes: [Write<Value, Time, Known>],

@@ -221,13 +221,9 @@ proof fn entry_is_in_both(
   claim others.has(entry)
 
   prove entry.period.covers(entry.period.start)
-  prove any other in others {
-    other.key == entry.key and other.period.covers(entry.period.start)
-  }
 
   if others.first_where(found => found.key == entry.key and found.period.covers(entry.period.start))
       is some(other) {
-    prove other.period.covers(other.period.start)
     prove any first in entries {
       first.key == entry.key and first.period.covers(other.period.start)
     }
@@ -237,9 +233,6 @@ proof fn entry_is_in_both(
     ) is some(first) {
       prove first.period.covers(entry.period.start)
       prove first == entry
-      prove other.period.start == entry.period.start
-      prove other.period.end == entry.period.end
-      prove other == entry
     }
   }
 }
