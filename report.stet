@@ -45,8 +45,13 @@ pub fn compare<K: Key + Ordered + Copy + Owned, Value: Owned, Time: Key + Ordere
   limit = within?.end
   var revisions = List<Revision<K, Value, Time, Known>>()
   var next: Time? = within?.start else news.first()?.start
+
+  // Each stretch but the last ends where some write starts or ends. They're counted so that an
+  // importer's `must terminate` can see that the loop ends, since it doesn't follow our lemmas.
+  var most_left: Size = 2 * history.writes.size + 1
   while next is some(start) and next != limit {
-    decreases bounds_ahead(history.writes, next, limit)
+    decreases most_left
+    invariant bounds_ahead(history.writes, next, limit) <= most_left
     invariant next is not some(here) or next == limit or is_asked(here, within)
 
     // The entries so far are right, end by `next`, and have every change before it.
@@ -87,6 +92,7 @@ pub fn compare<K: Key + Ordered + Copy + Owned, Value: Owned, Time: Key + Ordere
       change_passes_bound(history.writes, start, stop, since, known_at)
     }
 
+    most_left -= 1
     next = end
   }
 

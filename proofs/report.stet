@@ -7,7 +7,7 @@ spec fn bounds_after<Value: Owned, Time: Key + Ordered + Copy + Owned, Known: Ke
   writes: [Write<Value, Time, Known>],
   at: Time,
 ) -> Int {
-  claim result >= 0
+  claim 0 <= result <= 2 * writes.size
 
   last = writes.last() else return 0
   bounds_after(writes[..writes.size - 1], at)
