@@ -76,10 +76,46 @@ Every query sees the writes that were recorded at or before `known_at`. Leave th
 | `snapshot(at, known_at)` | Each `(key, value)` that held at that time, in order of key. |
 | `keys(known_at)` | Each key that has been written, in order, even if it was withdrawn. |
 
+## Reporting what changed
+A pay run closes its moment, and asks what has been learned since the previous run about the months that are already paid.
+
+```stet
+fn print_back_pay(edit salaries: BitemporalMap<Text, Int, Int, Int>, now: Int, paid: Period<Int>) {
+  previous = salaries.latest_closed  // Read this before you close. It's none before the first run.
+  salaries.close_through(now)
+  for entry in salaries.revisions(since: previous, known_at: salaries.latest_closed, within: paid) {
+    (was, due) = (entry.before.value else 0, entry.after.value else 0)
+    Console.print("{entry.key} is owed {due - was} a month {entry.period}")
+  }
+}
+```
+If the previous run closed 15, when Ann had 5000, and her raise was recorded at 20, then a run at 25 with months 1 to 4 paid prints `Ann is owed 500 a month from 3 until 5`. If anything else closes the map too, keep the previous run's moment yourself.
+
+| Call | What it returns |
+|-|-|
+| `revisions(since, known_at, within)` | A `Revision { key, period, before, after }` for each stretch of time over which a different write gives a key's answer at `known_at` than at `since`. They're in order of key and then of time, and never overlap. |
+| `revisions_of(key, since, known_at, within)` | Just that key's entries. |
+
+**None means something different at each end.**
+- A `since` of none means that nothing was known yet, so the first run sees everything. That's unlike the other queries, so `since` can't be left out.
+- A `known_at` of none, or one that's left out, sees every write so far, as usual.
+
+`before` and `after` are each a `Side { value, recorded }`, with the value, which is lent, and the moment of the write that gave it. After a withdrawal, `value` is none. Where no known write covers the time, both are none.
+
+- A stretch with no value on both sides is left out, and a write that's wholly overwritten by `known_at` doesn't show.
+- Values are never compared, so one that's written again is listed, though both sides are equal.
+- An entry ends only where a different write, or none, takes over on either side. The last may be open-ended.
+- If you give a period as `within`, entries are cut to it, and those outside it are left out.
+- Equal moments give an empty report, and so does a key that was never written. If `since` is after `known_at`, the call fails with `BackwardReport { since, known_at }`.
+
+Neither moment has to be closed. But a report never changes once its `known_at` is closed, or is before the latest write. Until then more can be recorded at that moment, and the next report, which starts from it, would miss that.
+
 ## Costs
 After finding its key, a lookup takes O(log² n) for a key with n writes, however their periods overlap. An audit trail takes that for each entry, a timeline takes O(n), and `writes` takes O(log n). `snapshot` and `keys` make a lookup for every key that the map has. A write takes O(log n) amortized, since every 8th one adds to the key's index. Closing takes O(1), and keeps just one moment. Nothing is ever discarded. Each value is stored once, and the index takes up to O(n log n).
 
-test/large.stet times a million writes. On one machine, a write took 0.1 to 0.3 µs. A random lookup took 0.7 µs with the writes spread over 10,000 keys, and 4 to 11 µs with all of them on one key, where memory peaked at 360 MB.
+A report takes O(log² n) for each write between its two moments, and for each old stretch that those replace. Other writes and keys add only the searches that find those writes and their keys, and `revisions_of` goes through no other key's writes. For this, each write also keeps a number and a second copy of its moment, which is 16 bytes with Int moments, and each key is kept twice.
+
+test/large.stet times a million writes. On one machine, a write took 0.2 to 0.5 µs. A random lookup took 0.9 µs with the writes spread over 10,000 keys, and 4 to 11 µs with all of them on one key. A report of one revision took 1 to 3 µs, among a million readings or a million keys, and one with a million entries took 0.2 to 3 s. Memory peaked at 430 MB.
 
 ## What's proved
 - `get` returns what a scan gives: the value of the last known write that covers the time.
@@ -88,11 +124,13 @@ test/large.stet times a million writes. On one machine, a write took 0.1 to 0.3 
 - A timeline is in order, has no overlaps, and shows at every time just what `get` answers. One write gives the answer all through a segment. The segment has that write's `recorded`, and ends only where that write stops giving the answer.
 - `corrections` returns exactly the known writes that cover the time, and `writes` all the known ones, in the order written.
 - `snapshot` has exactly the keys and values that `get` would give, and `keys` exactly those with a known write. Both are in order.
+- A report, of one key or of the whole map, tells the whole change and nothing else. Within the keys and period asked about, a time is in an entry exactly when different writes give its two answers, and at least one has a value. All through an entry, its sides have the values and moments of the same two writes, which are those that lookups find. Entries are in order and don't overlap, and one ends only where either write stops giving its answer, or the period asked about ends.
+- A report is refused exactly when its first moment is after its second, and its `BackwardReport` has both.
 - `get` uses its key's index. For a key with n writes, it tests one write's period, or searches one part of the index, at most 7 times for each digit of n in base 8, which is 49 times for a million. Other keys' writes don't add to that.
 - Every write, closing and query ends, and no closing or query panics.
 
 These laws are proved too, in proved.stet:
-- No write or batch changes what `get`, `timeline`, `corrections`, `writes`, `snapshot` or `keys` reports for a moment before its own. Once a later moment has been recorded, no series of calls does.
+- No write or batch changes what `get`, `timeline`, `corrections`, `writes`, `snapshot`, `keys`, `revisions` or `revisions_of` reports for a `known_at` before its own moment. Once a later moment has been recorded, no series of calls does.
 - Once a moment is closed, no series of calls changes what any of those queries reports as known at that moment or an earlier one.
 - Closing changes no answer of any of them, with or without a `known_at`.
 - A write or a batch changes no answer of `get` outside its own keys and periods.
@@ -101,12 +139,12 @@ These laws are proved too, in proved.stet:
 
 ## What's only tested
 - **Other types.** Every query is compared with a plain list of writes, after single writes, batches and closings. That's done with numbers, with text, dates and moments, and with tuples and lists.
-- **How the costs grow.** The proof about `get` counts only its tests and searches. It leaves out the work inside a search, and that of finding the key and the known writes. test/costs.py counts all the work of closing and of every kind of write and query, and the memory that writes take, at two sizes with Text keys and times. It fails if one grows faster than Costs says, or if a lookup goes through other keys.
+- **How the costs grow.** The proof about `get` counts only its tests and searches. It leaves out the work inside a search, and that of finding the key and the known writes. test/costs.py counts all the work of closing and of every kind of write and query, and the memory that writes take, at two sizes with Text keys and times. It fails if one grows faster than Costs says, or if a lookup or a small report goes through other keys. Nothing is proved of a report's cost. test/large.stet also checks that 10,000 small reports on a million writes take under 10 seconds.
 - **How a period or a failure prints.**
 
 ## What's checked at run time
-`stet add` reports 2 calls of `panic` and 4 unproved guards. No input should reach any of them:
-- The guards check three positions that come out of a key's index, and that a segment isn't empty. For the types above, they're proved never to fail. They stay in the code because Stet only removes a guard whose proof is short.
+`stet add` reports 2 calls of `panic` and 10 unproved guards. No input should reach any of them:
+- The guards check five positions that come out of an index, that two ranges of writes don't run backward, that a segment or a report's entry isn't empty, and that a report has no more stretches than its writes could make. For the types above, they're proved never to fail. They stay in the code because Stet only removes a guard whose proof is short.
 - Both calls of `panic` are in Stet's SortedMap, which holds the keys. One is a check of its own, and the other is its limit of 2^48 keys. That's why a write isn't proved free of panics, though adding it to its key's history is.
 
-So a program that says `must terminate` or `must only panic explicitly` can use this package, and one that says `must not panic` is refused. Because of the guards, that's so even for a module that only calls `get`, `timeline`, `corrections` or `snapshot`.
+So a program that says `must terminate` or `must only panic explicitly` can use this package, and one that says `must not panic` is refused. Because of the guards, that's so even for a module that only calls `get`, `timeline`, `corrections`, `snapshot` or a report.
