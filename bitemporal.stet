@@ -48,6 +48,18 @@ LateWrite<Known: Owned + Shown> is Shown {
   }
 }
 
+// Why nothing was taken back. It's `too_late` once a new write at the same moment would be late,
+// since either would change what that moment knew.
+pub type CantTakeBack<Known: Owned> = no_writes | too_late(LateWrite<Known>)
+
+CantTakeBack<Known: Owned + Shown> is Shown {
+  fn text(self) -> Text {
+    :too_late(late) = self else return "the key has no write to take back"
+    obstacle = if late.is_closed { "the map is closed through" } else { "one was recorded at" }
+    "a write recorded at {late.recorded} can't be taken back, since {obstacle} {late.latest}"
+  }
+}
+
 // A report's first moment was after its second. Swapping the sides would turn back pay into a debt.
 pub data BackwardReport<Known: Owned> { since: Known, known_at: Known }
 
@@ -174,6 +186,16 @@ pub fn BitemporalMap.write_all(
     Change { key, value, period } = take change
     @add(key, Write { value, period, recorded })
   }
+}
+
+// Removes the last write to `key`, as if it had never been made, and returns it. That write has to
+// be recorded at `latest_recorded`, which stays as it is, and its moment mustn't be closed.
+pub fn BitemporalMap.take_back(edit self, key: K) -> Write<Value, Time, Known>
+    fails CantTakeBack<Known> {
+  last = @writes(key).last() else fail CantTakeBack<Known>.no_writes
+  @refuse_if_late(last.recorded) catch late { fail CantTakeBack.too_late(late) }
+  edit found = @histories.get(key) else panic("a key with a write has a history")
+  found.remove_last()
 }
 
 // Makes what was known at `moment` final, by refusing from now on every write that's recorded at or

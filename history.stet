@@ -1,10 +1,11 @@
 // The writes to one key, and the index that searches them.
 //
-// Writes are only ever appended, in the order recorded, so those that a moment knew are a prefix of
-// the list. Every 8th write ends a run whose flattened steps are kept as a summary. A run has 8,
-// 64, 512 or more writes: the largest power of 8 that divides the count so far. So any prefix
-// splits into at most 7 runs of each size, and a search goes through those, newest first, with a
-// binary search in each. A summary never changes once it's made.
+// Writes are added and removed only at the end, so they're in the order recorded, and those that a
+// moment knew are a prefix of the list. Every 8th write ends a run whose flattened steps are kept
+// as a summary. A run has 8, 64, 512 or more writes: the largest power of 8 that divides the count
+// so far. So any prefix splits into at most 7 runs of each size, and a search goes through those,
+// newest first, with a binary search in each. A summary never changes, and lasts as long as the
+// write that ends its run.
 
 part proofs/history
 
@@ -73,6 +74,14 @@ pub fn History.add(edit self, take write: Write<Value, Time, Known>) {
     length = run_length(count)
     @summaries.push(Summary { length, steps: flatten(@writes, @summaries, count - length, count) })
   }
+}
+
+// Undoes the last `add`, and returns its write.
+pub fn History.remove_last(edit self) -> Write<Value, Time, Known> {
+  proved require not @writes.is_empty()
+
+  if @writes.size % fan_out == 0 { @summaries.pop() }
+  @writes.remove(@writes.size - 1)
 }
 
 // Returns the largest power of `fan_out` that divides `count`.
