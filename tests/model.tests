@@ -8,13 +8,14 @@ import time { Date }
 data Edit { key: Int, value: Int?, start: Int, end: Int? }
 data Row { key: Int, value: Int?, start: Int, end: Int?, recorded: Int }
 
-type Model { rows: List<Row> = [], closings: List<Int> = [] }
+// `moments` has that of every write that was made, even if its row has been taken back.
+type Model { rows: List<Row> = [], moments: List<Int> = [], closings: List<Int> = [] }
 
 // If a write is late, returns the moment that's in its way, and whether that's a closed one.
 fn Model.obstacle(self, recorded: Int) -> (Int, Bool)? {
-  is_late = @rows.any(row => recorded < row.recorded) or @closings.any(closed => recorded <= closed)
+  is_late = @moments.any(moment => recorded < moment) or @closings.any(closed => recorded <= closed)
   if not is_late { return none }
-  latest = try (@rows.map(row => row.recorded) + @closings).max()
+  latest = try (@moments + @closings).max()
   (latest, @closings.has(latest))
 }
 
@@ -130,7 +131,27 @@ fn Trial.call(edit self, edits: [Edit], recorded: Int, is_batch: Bool) {
     for made in edits {
       Edit { key, value, start, end } = made
       @model.rows.push(Row { key, value, start, end, recorded })
+      @model.moments.push(recorded)
     }
+  }
+
+  @compare_latest()
+}
+
+// Expects the key's last row back, unless there's none or what its moment knew is final.
+fn Trial.take_back(edit self, number: Int) {
+  key = @key_of(number)
+  if @model.rows.find_last_where(row => row.key == number) is some(position) {
+    recorded = @model.rows[position].recorded
+    if @model.obstacle(recorded) is some((latest, is_closed)) {
+      refusal = LateWrite { recorded: @known_of(recorded), latest: @known_of(latest), is_closed }
+      expect @map.take_back(key) fails :too_late(late) and late == refusal
+    } else {
+      (write, row) = (@map.take_back(key), @model.rows.remove(position))
+      expect [fact_of(write)] == @facts([row])
+    }
+  } else {
+    expect @map.take_back(key) fails :no_writes
   }
 
   @compare_latest()
@@ -143,7 +164,7 @@ fn Trial.close_through(edit self, moment: Int) {
 }
 
 fn Trial.compare_latest(self) {
-  expect @map.latest_recorded == @moment(@model.rows.last()?.recorded)
+  expect @map.latest_recorded == @moment(@model.moments.last())
   expect @map.latest_closed == @moment(@model.closings.max())
 }
 
@@ -312,7 +333,9 @@ type Delay = Int where -1 <= it <= 2
 data SmallEdit { is_other_key: Bool, value: Small?, start: Small, length: Length? }
 type Batch = List<SmallEdit> where it.size <= 10
 type Offset = Int where -3 <= it <= 3
-type Call = single(SmallEdit) | batch(Batch) | close(Offset)
+type SmallKey = Int where 0 <= it <= 2
+type SmallKeys = List<SmallKey> where it.size <= 10
+type Call = single(SmallEdit) | batch(Batch) | close(Offset) | take_back(SmallKeys)
 data Step { call: Call, delay: Delay }
 
 fn edit_of(small: SmallEdit) -> Edit {
@@ -333,11 +356,12 @@ fn Trial.try_steps(take self, steps: [Step]) {
       :single(small) => @call([edit_of(small)], now, is_batch: false)
       :batch(batch) => @call(batch.map(small => edit_of(small)), now, is_batch: true)
       :close(offset) => @close_through(now + offset)
+      :take_back(keys) => for key in keys { @take_back(key) }
     }
   }
 
   @compare_all(3, none)
-  moments = @model.rows.flat_map(row => [row.recorded - 1, row.recorded]) + @model.closings
+  moments = @model.moments.flat_map(moment => [moment - 1, moment]) + @model.closings
   for known_at in Set.of(moments) { @compare_all(3, known_at) }
 
   // Each moment ends a report from a random one, which may be later, and starts one that's open.
@@ -406,6 +430,35 @@ test "a long history of types that own memory agrees with a scan" {
   with_owners().try_long_history(6)
 }
 
+// At each moment, some writes are made and taken back in any order. So keys come and go, and the
+// busy key 0 crosses the ends of its index's runs in both directions.
+fn Trial.try_slips(take self, key_count: Int) {
+  var rng = random.new(u64(key_count))
+  for now in 0..40 {
+    for number in 0..rng.below(40) {
+      key = if rng.below(2) == 0 { 0 } else { rng.below(key_count) }
+      if rng.below(5) < 2 {
+        @take_back(key)
+      } else {
+        start = rng.below(6)
+        value: Int? = if rng.below(6) == 0 { none } else { 100 * now + number }
+        @call([Edit { key, value, start, end: start + 1 + rng.below(4) }], now, is_batch: false)
+      }
+
+      @compare_reports(key_count, Question { since: now - 1, known_at: none, within: none }, 10)
+    }
+
+    @compare_all(key_count, none)
+  }
+
+  for now in 0..40 {
+    @compare_reports(key_count, Question { since: now - 1, known_at: now, within: none }, 10)
+  }
+}
+
+test "many slips leave no trace" { with_numbers().try_slips(each(2, 5, 25)) }
+test "nor do they when all four types own memory" { with_owners().try_slips(12) }
+
 // The keys are kept in blocks of up to 512, so it takes this many to split some.
 test "a map with many keys agrees with a scan" {
   key_count = 1200
@@ -420,4 +473,23 @@ test "a map with many keys agrees with a scan" {
   known_at = each(some(900), none)
   trial.compare_all(key_count, known_at)
   trial.compare_reports(key_count, Question { since: 500, known_at, within: none }, 10)
+}
+
+test "a map that loses most of its keys, and gains others, agrees with a scan" {
+  key_count = 1500
+  var trial = with_dates(), rng = random.new(2)
+  for now in 0..2 {
+    var keys = List.filled_by(key_count, key => key)
+    rng.shuffle(edit keys)
+    trial.call(
+      keys.map(key => Edit { key, value: key, start: now, end: none }),
+      now,
+      is_batch: true,
+    )
+    rng.shuffle(edit keys)
+    for key in keys[100..] { trial.take_back(key) }
+  }
+
+  trial.compare_all(key_count, none)
+  trial.compare_reports(key_count, Question { since: each(-1, 0), known_at: 1, within: none }, 10)
 }
