@@ -195,7 +195,9 @@ pub fn BitemporalMap.take_back(edit self, key: K) -> Write<Value, Time, Known>
   last = @writes(key).last() else fail CantTakeBack<Known>.no_writes
   @refuse_if_late(last.recorded) catch late { fail CantTakeBack.too_late(late) }
   edit found = @histories.get(key) else panic("a key with a write has a history")
-  found.remove_last()
+  write = found.remove_last()
+  if not found.ends_at(write.recorded) { @journal.remove(found.key_number) }
+  write
 }
 
 // Makes what was known at `moment` final, by refusing from now on every write that's recorded at or
@@ -234,7 +236,7 @@ fn BitemporalMap.add(edit self, key: K, take write: Write<Value, Time, Known>) {
 
   @latest_recorded = write.recorded
   edit found = @histories.get_or_insert(key, History.new(key_number: @journal.keys.size))
-  @journal.add(key, found.key_number, write.recorded)
+  if not found.ends_at(write.recorded) { @journal.add(key, found.key_number, write.recorded) }
   found.add(write)
 }
 

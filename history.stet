@@ -84,6 +84,11 @@ pub fn History.remove_last(edit self) -> Write<Value, Time, Known> {
   @writes.remove(@writes.size - 1)
 }
 
+// Whether the last write was recorded at `moment`.
+pub fn History.ends_at(self, moment: Known) -> Bool {
+  @writes.last() is some(last) and last.recorded == moment
+}
+
 // Returns the largest power of `fan_out` that divides `count`.
 fn run_length(count: Size) -> RunLength {
   require count > 0

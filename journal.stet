@@ -1,23 +1,27 @@
-// Which key each of a map's writes went to, in the order recorded. With it, a report of the whole
-// map visits only the keys that were written between its two moments.
+// Which of a map's keys were written at each moment. With it, a report of the whole map visits only
+// the keys that were written between its two moments.
 
 import ./history { is_backward }
 
-// A line has its key's number, so that a long key isn't stored again for each write.
+// A line stands for all of one key's writes at one moment. It has the key's number, so that a long
+// key isn't stored again for each line.
 type Line<Known: Key + Ordered + Copy + Owned> { key_number: Size, recorded: Known }
 
 pub type Journal<K: Key + Ordered + Copy + Owned, Known: Key + Ordered + Copy + Owned> {
   pub readonly keys: List<K>,  // In the order first written. A key's number is its position.
   lines: List<Line<Known>>,
+  // For each key with a line at the map's latest moment, where that line is.
+  positions: List<Size>,
 }
+  claim @positions.size == @keys.size
   claim every line in @lines { line.key_number < @keys.size }
   claim every later in 0..@lines.size {
     every earlier in 0..later { @lines[earlier].recorded <= @lines[later].recorded }
   }
 
-pub fn Journal.new() -> Journal<K, Known> { Journal { keys: [], lines: [] } }
+pub fn Journal.new() -> Journal<K, Known> { Journal { keys: [], lines: [], positions: [] } }
 
-// Notes a write to `key`. A key that's new has to come with the next number.
+// Notes the first write to `key` at a moment. A key that's new has to come with the next number.
 pub fn Journal.add(edit self, key: K, key_number: Size, take recorded: Known) {
   proved require key_number == @keys.size or @keys.get(key_number) == key
   proved require @ends_by(recorded)
@@ -30,8 +34,22 @@ pub fn Journal.add(edit self, key: K, key_number: Size, take recorded: Known) {
     }
   }
 
-  if key_number == @keys.size { @keys.push(key) }
+  if key_number == @keys.size {
+    @keys.push(key)
+    @positions.push(@lines.size)
+  } else {
+    @positions[key_number] = @lines.size
+  }
+
   @lines.push(Line { key_number, recorded })
+}
+
+// Removes a key's line at the latest moment. The last line is at that moment too, so it can fill
+// the gap without upsetting the order.
+pub fn Journal.remove(edit self, key_number: Size) {
+  position = @positions[key_number]
+  @lines.swap_remove(position)
+  if @lines.get(position) is some(moved) { @positions[moved.key_number] = position }
 }
 
 // Returns, in order, the keys with a write that was recorded after `since` and by `known_at`. None
