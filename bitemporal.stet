@@ -197,6 +197,11 @@ pub fn BitemporalMap.take_back(edit self, key: K) -> Write<Value, Time, Known>
   edit found = @histories.get(key) else panic("a key with a write has a history")
   write = found.remove_last()
   if not found.ends_at(write.recorded) { @journal.remove(found.key_number) }
+  if found.writes.is_empty() {
+    @journal.release(found.key_number)
+    _ = @histories.remove(key)
+  }
+
   write
 }
 
@@ -235,7 +240,7 @@ fn BitemporalMap.add(edit self, key: K, take write: Write<Value, Time, Known>) {
   claim @latest_closed == old @latest_closed
 
   @latest_recorded = write.recorded
-  edit found = @histories.get_or_insert(key, History.new(key_number: @journal.keys.size))
+  edit found = @histories.get_or_insert(key, History.new(key_number: @journal.next_number()))
   if not found.ends_at(write.recorded) { @journal.add(key, found.key_number, write.recorded) }
   found.add(write)
 }

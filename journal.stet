@@ -8,7 +8,8 @@ import ./history { is_backward }
 type Line<Known: Key + Ordered + Copy + Owned> { key_number: Size, recorded: Known }
 
 pub type Journal<K: Key + Ordered + Copy + Owned, Known: Key + Ordered + Copy + Owned> {
-  pub readonly keys: List<K>,  // In the order first written. A key's number is its position.
+  pub readonly keys: List<K>,  // A key's number is its position.
+  spare_numbers: List<Size>,   // Those of keys that have left the map, for new keys to take over.
   lines: List<Line<Known>>,
   // For each key with a line at the map's latest moment, where that line is.
   positions: List<Size>,
@@ -19,7 +20,11 @@ pub type Journal<K: Key + Ordered + Copy + Owned, Known: Key + Ordered + Copy + 
     every earlier in 0..later { @lines[earlier].recorded <= @lines[later].recorded }
   }
 
-pub fn Journal.new() -> Journal<K, Known> { Journal { keys: [], lines: [], positions: [] } }
+pub fn Journal.new() -> Journal<K, Known> {
+  Journal { keys: [], spare_numbers: [], lines: [], positions: [] }
+}
+
+pub fn Journal.next_number(self) -> Size { @spare_numbers.last() else @keys.size }
 
 // Notes the first write to `key` at a moment. A key that's new has to come with the next number.
 pub fn Journal.add(edit self, key: K, key_number: Size, take recorded: Known) {
@@ -38,6 +43,11 @@ pub fn Journal.add(edit self, key: K, key_number: Size, take recorded: Known) {
     @keys.push(key)
     @positions.push(@lines.size)
   } else {
+    if @spare_numbers.last() == key_number {
+      @spare_numbers.pop()
+      @keys[key_number] = key
+    }
+
     @positions[key_number] = @lines.size
   }
 
@@ -51,6 +61,9 @@ pub fn Journal.remove(edit self, key_number: Size) {
   @lines.swap_remove(position)
   if @lines.get(position) is some(moved) { @positions[moved.key_number] = position }
 }
+
+// Frees the number of a key that has no lines left.
+pub fn Journal.release(edit self, key_number: Size) { @spare_numbers.push(key_number) }
 
 // Returns, in order, the keys with a write that was recorded after `since` and by `known_at`. None
 // leaves that end open.

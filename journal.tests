@@ -16,3 +16,13 @@ test "the latest moment's lines can be removed in any order" {
     expect "{journal.keys_written(none, 1)}" == `["a"]` and journal.lines.size == 1 + left.size
   }
 }
+
+test "a new key takes over the number of one that has left" {
+  var journal = three_keys()
+  journal.remove(1)
+  journal.release(1)
+  for key in ["d", "e"] { journal.add(key, journal.next_number(), recorded: 3) }
+  expect journal.keys == ["a", "d", "c", "e"]
+  expect "{journal.keys_written(1, 2)}" == `["a", "c"]`
+  expect "{journal.keys_written(2, 3)}" == `["d", "e"]`
+}
