@@ -192,7 +192,7 @@ pub fn BitemporalMap.write_all(
 // be recorded at `latest_recorded`, which stays as it is, and its moment mustn't be closed.
 pub fn BitemporalMap.take_back(edit self, key: K) -> Write<Value, Time, Known>
     fails CantTakeBack<Known> {
-  last = @writes(key).last() else fail CantTakeBack<Known>.no_writes
+  last = @histories.get(key)?.writes.last() else fail CantTakeBack<Known>.no_writes
   @refuse_if_late(last.recorded) catch late { fail CantTakeBack.too_late(late) }
   edit found = @histories.get(key) else panic("a key with a write has a history")
   write = found.remove_last()

@@ -77,6 +77,58 @@ ONE_KEY = 'not map.revisions_of("a", since: none).is_empty()'
 # latest write.
 CLOSING = "for n in -9..=9 { map.close_through(size + n) }; map.latest_closed == size + 9"
 
+# Each of these follows a write to "a" at moment 0 and another at 1. It comes with how much its work
+# and its memory may grow, and with calls to try after it. Only the latest moment's writes can be
+# taken back, so all the rest are recorded at 1.
+SLIP = "map.set({key}, n, span(2 * n, 2 * n + 1), 1)"
+EACH = "for n in 0..size {{ {} }}".format
+NO_TRACE = {
+    "map.revisions(since: 0).size == 1": CONSTANT,
+    "map.snapshot(name(0)).size == 1": CONSTANT,
+    "map.keys().size == 1": CONSTANT,
+}
+TAKING_BACK = {
+    "many later keys": (
+        EACH(SLIP.format(key="name(n)")),
+        N_LOG_N,
+        N_LOG_N,
+        {'map.take_back("a").value == 1': LOG, "map.take_back(name(0)).value == 0": LOG},
+    ),
+    "a busy neighbor's later writes": (
+        EACH(SLIP.format(key='"b"')),
+        N_LOG_N,
+        N_LOG_N,
+        {'map.take_back("a").value == 1': CONSTANT, 'map.take_back("b").value == size - 1': CONSTANT},
+    ),
+    "many slips to one key, all taken back": (
+        EACH(SLIP.format(key='"a"')) + "; " + EACH('_ = map.take_back("a")'),
+        N_LOG_N,
+        N_LOG_N,
+        NO_TRACE,
+    ),
+    "many slips to new keys, all taken back": (
+        EACH(SLIP.format(key="name(n)")) + "; " + EACH("_ = map.take_back(name(n))"),
+        N_LOG_N,
+        N_LOG_N,
+        NO_TRACE,
+    ),
+    "each slip taken back at once": (
+        EACH(SLIP.format(key="name(n)") + "; _ = map.take_back(name(n))"),
+        LINEAR,
+        CONSTANT,
+        NO_TRACE,
+    ),
+}
+
+
+def measure_slips(slips, size, queries):
+    """Returns the work and the memory of making the slips, and then the work of each other call."""
+    fill = (
+        f"size = {size}; var map = BitemporalMap<Text, Int, Text, Int>.new(); "
+        f'for n in 0..2 {{ map.set("a", n, span(0, 1), n) }}; {slips}; map.latest_recorded == 1'
+    )
+    return evaluate(fill, queries)
+
 
 def measure(key, period, size, queries=(*QUERIES, *WALKS, ONE_KEY, CLOSING)):
     """Returns the work and the memory of filling a map, and then the work of each other call."""
@@ -85,6 +137,11 @@ def measure(key, period, size, queries=(*QUERIES, *WALKS, ONE_KEY, CLOSING)):
         f"for n in 0..size {{ key: Text = {key}; period = {period}; {WRITE} }}; "
         "map.latest_recorded == size - 1"
     )
+    return evaluate(fill, queries)
+
+
+def evaluate(fill, queries):
+    """Returns the work and the memory of `fill`, and then the work of each call that follows it."""
     lines = DEFINITIONS + [fill] + ["  " + query for query in queries]
     run = subprocess.run(
         ["stet", "eval", "bitemporal.stet", "--cost", "--json", "--for", "2m"],
@@ -103,6 +160,18 @@ def measure(key, period, size, queries=(*QUERIES, *WALKS, ONE_KEY, CLOSING)):
     return [filled["work"], filled["peak_bytes"]] + [case["work"] - filled["work"] for case in asked]
 
 
+def count_too_costly(limits, small_costs, large_costs):
+    """Prints how each job's cost grew, and returns how many passed their limits."""
+    too_costly = 0
+    for (job, limit), small, large in zip(limits.items(), small_costs, large_costs, strict=True):
+        is_within = 0 < large <= small * limit
+        too_costly += not is_within
+        verdict = "ok" if is_within else "TOO COSTLY"
+        print(f"  {verdict}: {job}: {small} to {large}, of at most {small * limit:.0f}")
+
+    return too_costly
+
+
 def main():
     too_costly = 0
     for shape, (key, period, walk_limit, one_key_limit) in SHAPES.items():
@@ -111,12 +180,14 @@ def main():
         limits.update({walk: walk_limit for walk in WALKS})
         limits[ONE_KEY] = one_key_limit
         limits["closing"] = CONSTANT
-        costs = zip(measure(key, period, SMALL), measure(key, period, LARGE), strict=True)
-        for (job, limit), (small, large) in zip(limits.items(), costs, strict=True):
-            is_within = 0 < large <= small * limit
-            too_costly += not is_within
-            verdict = "ok" if is_within else "TOO COSTLY"
-            print(f"  {verdict}: {job}: {small} to {large}, of at most {small * limit:.0f}")
+        costs = [measure(key, period, size) for size in (SMALL, LARGE)]
+        too_costly += count_too_costly(limits, *costs)
+
+    for shape, (slips, work_limit, memory_limit, queries) in TAKING_BACK.items():
+        print(f"With {shape}:")
+        limits = {"the work": work_limit, "the memory": memory_limit, **queries}
+        costs = [measure_slips(slips, size, queries) for size in (SMALL, LARGE)]
+        too_costly += count_too_costly(limits, *costs)
 
     # A long key is kept a few times, and not again for each write.
     length = 10_000

@@ -148,6 +148,31 @@ fn payroll() {
   })
 }
 
+// A million slips at one moment follow one good write. They're taken back in a scattered order of
+// keys, so nearly every one lies under other keys' writes.
+fn slips(shape: Str, key_count: Int) {
+  var map = Numbers.new()
+  map.set(0, -1, Period.starting(0), recorded: 0)
+  for n in 0..size {
+    map.set(n % key_count, n, Period.between(n, n + 1), recorded: 1)
+  }
+
+  timed("{shape}, a million writes taken back", () => {
+    for done in 0..size {
+      key = done * 7919 % key_count
+      if map.take_back(key).value != size - (done / key_count + 1) * key_count + key {
+        return false
+      }
+    }
+
+    true
+  })
+
+  timed_reports("{shape}, 10,000 reports and snapshots after that", _ => {
+    map.revisions(since: 0).is_empty() and map.snapshot(at: 0).size == 1
+  })
+}
+
 fn main() {
   one_sensor("readings in order", n => n)
 
@@ -156,4 +181,7 @@ fn main() {
   revised_readings("one key", _ => 0)
   revised_readings("a million keys", n => n)
   payroll()
+  slips("one key", 1)
+  slips("10,000 keys", 10_000)
+  slips("a million keys", size)
 }
