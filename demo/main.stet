@@ -110,7 +110,14 @@ fn main() {
     Console.print("Refused: {late}")
   }
 
-  salaries.set("Bob", 3100, unpaid_leave, recorded: date(7, 26))
+  // The clerk types a zero too many, and sees it at once, so no run ever hears of it.
+  salaries.set("Bob", 31000, unpaid_leave, recorded: date(7, 26))
+  slip = salaries.take_back("Bob")
+  Console.print("Taken back: {slip.value else 0} {slip.period}")
+  salaries.set("Bob", 3100, slip.period, slip.recorded)
   print_payroll(salaries, month: 7)
   run_payroll(edit salaries, month: 8)
+
+  // What a run has paid can't be taken back.
+  _ = salaries.take_back("Bob") catch reason { Console.print("Refused: {reason}") }
 }

@@ -40,11 +40,13 @@ test "the demo finds Ann's back pay, refuses to rewrite the past, and repeats a 
     "  Bob: 3000",
     "  Cy: 2000",
     "Refused: a write recorded at 2026-07-22 is late, since the map is closed through 2026-07-25",
+    "Taken back: 31000 from 2026-07-01 until 2026-08-01",
     "The payroll for 2026-07-25:",
     "  Bob: 3000",
     "  Cy: 2000",
     "The payroll for 2026-08-25:",
     "  Ann: 5500",
     "  Bob's back pay for 2026-07-25: paid 3000, due 3100, owed 100",
+    "Refused: a write recorded at 2026-07-26 can't be taken back, since the map is closed through 2026-08-25",
   ]
 }
