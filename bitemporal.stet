@@ -84,8 +84,17 @@ pub type BitemporalMap<K: Key + Ordered + Copy + Owned, Value: Owned, Time: Key 
   claim @journal.ends_by(@latest_recorded)
   claim every key: K {
     if @histories.get(key) is some(found) {
-      @journal.keys.get(found.key_number) == key
+      @journal.names(found.key_number, key)
         and every write in found.writes { @journal.has(found.key_number, write.recorded) }
+    }
+  }
+
+  // No key is kept without a write, and the journal can find each line that may have to go.
+  claim every key: K {
+    if @histories.get(key) is some(found) {
+      found.writes.last() is some(last)
+        and (last.recorded != @latest_recorded
+          or @journal.can_find(found.key_number, last.recorded))
     }
   }
 
@@ -192,6 +201,20 @@ pub fn BitemporalMap.write_all(
 // be recorded at `latest_recorded`, which stays as it is, and its moment mustn't be closed.
 pub fn BitemporalMap.take_back(edit self, key: K) -> Write<Value, Time, Known>
     fails CantTakeBack<Known> {
+  claim never panics
+  claim terminates
+  claim @latest_recorded == old @latest_recorded and @latest_closed == old @latest_closed
+  claim if fails { identical(self, old self) } else { (old self).has_added(self, key, result) }
+  claim if (old self).writes_to(key).last() is some(last) {
+    if (old self).is_late(last.recorded) {
+      fails :too_late(late) and late.recorded == last.recorded and @is_in_the_way(late)
+    } else {
+      succeeds
+    }
+  } else {
+    fails :no_writes
+  }
+
   last = @histories.get(key)?.writes.last() else fail CantTakeBack<Known>.no_writes
   @refuse_if_late(last.recorded) catch late { fail CantTakeBack.too_late(late) }
   edit found = @histories.get(key) else panic("a key with a write has a history")

@@ -80,6 +80,9 @@ pub fn History.add(edit self, take write: Write<Value, Time, Known>) {
 pub fn History.remove_last(edit self) -> Write<Value, Time, Known> {
   proved require not @writes.is_empty()
 
+  claim never panics
+  claim identical(old @writes, @writes + [result]) and @key_number == old @key_number
+
   if @writes.size % fan_out == 0 { @summaries.pop() }
   @writes.remove(@writes.size - 1)
 }

@@ -15,6 +15,11 @@ pub type Journal<K: Key + Ordered + Copy + Owned, Known: Key + Ordered + Copy + 
   positions: List<Size>,
 }
   claim @positions.size == @keys.size
+  claim every number in @spare_numbers { number < @keys.size }
+  claim every later in 0..@spare_numbers.size {
+    every earlier in 0..later { @spare_numbers[earlier] != @spare_numbers[later] }
+  }
+
   claim every line in @lines { line.key_number < @keys.size }
   claim every later in 0..@lines.size {
     every earlier in 0..later { @lines[earlier].recorded <= @lines[later].recorded }
@@ -28,15 +33,26 @@ pub fn Journal.next_number(self) -> Size { @spare_numbers.last() else @keys.size
 
 // Notes the first write to `key` at a moment. A key that's new has to come with the next number.
 pub fn Journal.add(edit self, key: K, key_number: Size, take recorded: Known) {
-  proved require key_number == @keys.size or @keys.get(key_number) == key
+  proved require key_number == @next_number() or @names(key_number, key)
   proved require @ends_by(recorded)
 
-  claim @keys == if key_number == (old @keys).size { old @keys + [key] } else { old @keys }
+  claim @names(key_number, key)
+  claim every number: Size {
+    every other: K {
+      if (old self).names(number, other) { @names(number, other) }
+    }
+  }
+
   claim @ends_by(old recorded) and @has(key_number, old recorded)
   claim every number: Size {
     every moment: Known {
       if (old self).has(number, moment) { @has(number, moment) }
     }
+  }
+
+  claim @can_find(key_number, old recorded)
+  claim every number: Size {
+    if (old self).can_find(number, old recorded) { @can_find(number, old recorded) }
   }
 
   if key_number == @keys.size {
@@ -57,13 +73,34 @@ pub fn Journal.add(edit self, key: K, key_number: Size, take recorded: Known) {
 // Removes a key's line at the latest moment. The last line is at that moment too, so it can fill
 // the gap without upsetting the order.
 pub fn Journal.remove(edit self, key_number: Size) {
+  proved require @can_find(key_number, @latest())
+
+  spec latest = (old self).latest()
+
+  claim @keys == old @keys and @spare_numbers == old @spare_numbers and @ends_by(latest)
+  claim every number: Size {
+    every moment: Known {
+      if (old self).has(number, moment) and (number != key_number or moment != latest) {
+        @has(number, moment)
+      }
+    }
+  }
+
+  claim every number: Size {
+    if number != key_number and (old self).can_find(number, latest) { @can_find(number, latest) }
+  }
+
   position = @positions[key_number]
   @lines.swap_remove(position)
   if @lines.get(position) is some(moved) { @positions[moved.key_number] = position }
 }
 
 // Frees the number of a key that has no lines left.
-pub fn Journal.release(edit self, key_number: Size) { @spare_numbers.push(key_number) }
+pub fn Journal.release(edit self, key_number: Size) {
+  proved require @is_in_use(key_number)
+
+  @spare_numbers.push(key_number)
+}
 
 // Returns, in order, the keys with a write that was recorded after `since` and by `known_at`. None
 // leaves that end open.
@@ -93,6 +130,25 @@ pub fn Journal.keys_written(self, since: Known?, known_at: Known?) -> List<read 
   keys.dedup()
   keys
 }
+
+pub spec fn Journal.is_in_use(self, key_number: Int) -> Bool {
+  0 <= key_number < @keys.size and every spare in @spare_numbers { spare != key_number }
+}
+
+// Whether this is the number of `key`, so that no new key will be given it.
+pub spec fn Journal.names(self, key_number: Int, key: K) -> Bool {
+  @is_in_use(key_number) and @keys[key_number] == key
+}
+
+// Whether `positions` leads to this key's line at a moment.
+pub spec fn Journal.can_find(self, key_number: Int, recorded: Known?) -> Bool {
+  @positions.get(key_number) is some(position)
+    and @lines.get(position) is some(line)
+    and line.key_number == key_number
+    and line.recorded == recorded
+}
+
+pub spec fn Journal.latest(self) -> Known? { @lines.last()?.recorded }
 
 // Whether the key with this number was written at a moment.
 pub spec fn Journal.has(self, key_number: Int, recorded: Known) -> Bool {

@@ -24,11 +24,15 @@ fn attempt(edit map: Numbers, call: Call) -> Bool {
 }
 
 // Any call that changes a map.
-pub type Action = single(Call) | batch(List<Change<Int, Int, Int>>, Int) | close(Int)
+pub type Action =
+  | single(Call)
+  | batch(List<Change<Int, Int, Int>>, Int)
+  | close(Int)
+  | take_back(Int)
 
 fn act(edit map: Numbers, action: Action, known_at: Int) {
-  claim if (old map).is_late(known_at) or is_all_after(action, known_at) {
-    only_adds_after(map, old map, known_at)
+  claim if (old map).is_late(known_at) or is_all_after(action, old map, known_at) {
+    differs_only_after(map, old map, known_at)
   }
 
   claim if (old map).is_late(known_at) { map.is_late(known_at) }
@@ -37,29 +41,32 @@ fn act(edit map: Numbers, action: Action, known_at: Int) {
     :single(call) => _ = attempt(edit map, call)
     :batch(changes, recorded) => map.write_all(changes, recorded) catch _ {}
     :close(moment) => map.close_through(moment)
+    :take_back(key) => _ = map.take_back(key) catch _ {}
   }
 }
 
-// Whether all that an action records comes after `moment`. A closing records nothing.
-spec fn is_all_after(action: Action, moment: Int) -> Bool {
+// Whether all that an action records or takes back comes after `moment`. A closing does neither.
+spec fn is_all_after(action: Action, map: Numbers, moment: Int) -> Bool {
   match action {
     :single(call) => moment < call.recorded
     :batch(_, recorded) => moment < recorded
     :close(_) => true
+    :take_back(key) => map.writes_to(key).last() is not some(last) or moment < last.recorded
   }
 }
 
 // All that any query is asked, apart from its `known_at`.
 pub data Question { key: Int, at: Int, since: Int?, within: Period<Int>? }
 
-// No write or batch changes what any query reports for a moment before its own.
+// No write or batch changes what any query reports for a moment before its own, and nor does taking
+// it back.
 pub fn writes_spare_the_past(
   edit map: Numbers,
   action: Action,
   question: Question,
   known_at: Int,
 ) -> Bool {
-  proved require is_all_after(action, known_at)
+  proved require is_all_after(action, map, known_at)
 
   claim result
 
@@ -83,7 +90,7 @@ pub fn past_is_final(
 
   before = copy map
   for action in actions {
-    invariant map.is_late(known_at) and only_adds_after(map, before, known_at)
+    invariant map.is_late(known_at) and differs_only_after(map, before, known_at)
 
     act(edit map, action, known_at)
   }
@@ -121,9 +128,48 @@ pub fn closing_changes_no_answer(
   report_the_same(map, before, question, known_at)
 }
 
+// Once a write is taken back, every query answers as it does for any map that never had it, and has
+// all the other writes.
+pub fn taking_back_leaves_no_trace(
+  edit map: Numbers,
+  key: Int,
+  write: Write<Int, Int, Int>,
+  without: Numbers,
+  question: Question,
+  known_at: Int?,
+) -> Bool {
+  proved require map.has_added(without, key, write), not map.is_late(write.recorded)
+
+  claim result
+
+  taken = map.take_back(key) catch _ { return false }
+  taken == write and report_the_same(map, without, question, known_at)
+}
+
+// A slip that's seen at once can always be taken back, which restores every answer. Any write can
+// then be entered in its place, at the same moment.
+pub fn slip_can_be_mended(
+  edit map: Numbers,
+  slip: Call,
+  mended: Call,
+  question: Question,
+  known_at: Int?,
+) -> Bool {
+  proved require mended.recorded == slip.recorded
+
+  claim result
+
+  before = copy map
+  if not attempt(edit map, slip) { return true }
+  taken = map.take_back(slip.key) catch _ { return false }
+  taken == Write { value: slip.value, period: slip.period, recorded: slip.recorded }
+    and report_the_same(map, before, question, known_at)
+    and attempt(edit map, mended)
+}
+
 // Asks both maps every query.
 fn report_the_same(map: Numbers, before: Numbers, question: Question, known_at: Int?) -> Bool {
-  proved require only_adds_after(map, before, known_at)
+  proved require differs_only_after(map, before, known_at)
 
   claim result
 
@@ -160,7 +206,7 @@ fn tell_the_same_changes(
   question: Question,
   known_at: Int?,
 ) -> Bool {
-  proved require only_adds_after(map, before, known_at)
+  proved require differs_only_after(map, before, known_at)
 
   claim result
 
@@ -182,22 +228,31 @@ fn tell_the_same_changes(
   whole == old_whole and own == old_own
 }
 
-// Whether `map` has all the writes of `before`, and any others were recorded after `moment`. If
-// that's none, there are no others.
-spec fn only_adds_after(map: Numbers, before: Numbers, moment: Int?) -> Bool {
-  every key: Int { extends(map.writes_to(key), before.writes_to(key), moment) }
+// Whether the two maps differ only in writes that were recorded after `moment`. If that's none,
+// they have the same writes.
+spec fn differs_only_after(map: Numbers, before: Numbers, moment: Int?) -> Bool {
+  every key: Int {
+    know_the_same(map.writes_to(key), before.writes_to(key), moment)
+  }
 }
 
-spec fn extends(
+spec fn know_the_same(
   writes: [Write<Int, Int, Int>],
   before: [Write<Int, Int, Int>],
   moment: Int?,
 ) -> Bool {
-  before.size <= writes.size
-    and identical(writes[..before.size], before)
-    and every added in before.size..writes.size {
-      moment is some(known) and known < writes[added].recorded
-    }
+  has_known(writes, before, moment) and has_known(before, writes, moment)
+}
+
+// Whether each of `others` that was known at `moment` is in `writes` too, at the same position.
+spec fn has_known(
+  writes: [Write<Int, Int, Int>],
+  others: [Write<Int, Int, Int>],
+  moment: Int?,
+) -> Bool {
+  every at, other in others {
+    if other.is_known(moment) { at < writes.size and identical(writes[at], other) }
+  }
 }
 
 // A write changes the answers for its own key and period, from its own moment on, and no others.

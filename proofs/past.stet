@@ -9,7 +9,7 @@ proof fn trails_agree(
   at: Int,
   moment: Int?,
 ) {
-  require extends(writes, before, moment)
+  require know_the_same(writes, before, moment)
 
   claim identical(
     writes.filter(write => write.is_known(moment)),
@@ -62,11 +62,11 @@ proof fn timelines_agree(
   moment: Int?,
 ) {
   require is_timeline(segments, writes, moment), is_timeline(old_segments, old_writes, moment)
-  require extends(writes, old_writes, moment)
+  require know_the_same(writes, old_writes, moment)
 
   claim segments == old_segments
 
-  // The added writes give no answer at this moment, so both are timelines of the old writes.
+  // The writes that differ give no answer at this moment, so both are timelines of the old writes.
   prove is_timeline(segments, old_writes, moment)
 
   timeline_is_unique(
@@ -158,11 +158,11 @@ proof fn reports_agree(
 ) {
   require is_report(entries, map, only, since, known_at, within),
     is_report(old_entries, before, only, since, known_at, within)
-  require only_adds_after(map, before, known_at), not is_backward(since, known_at)
+  require differs_only_after(map, before, known_at), not is_backward(since, known_at)
 
   claim entries == old_entries
 
-  // The added writes give no answer at either moment, so both are reports of the old map.
+  // The writes that differ give no answer at either moment, so both are reports of the old map.
   prove every key: Int {
     every time: Int {
       sources(map.writes_to(key), time, since, known_at)
@@ -195,7 +195,7 @@ proof fn sources_agree(
   since: Int?,
   known_at: Int?,
 ) {
-  require extends(writes, before, known_at), not is_backward(since, known_at)
+  require know_the_same(writes, before, known_at), not is_backward(since, known_at)
 
   claim every time: Int {
     sources(writes, time, since, known_at) == sources(before, time, since, known_at)
