@@ -36,6 +36,7 @@ pub fn Journal.add(edit self, key: K, key_number: Size, take recorded: Known) {
   proved require key_number == @next_number() or @names(key_number, key)
   proved require @ends_by(recorded)
 
+  claim never panics
   claim @names(key_number, key)
   claim every number: Size {
     every other: K {
