@@ -40,11 +40,49 @@ Values can be of any type that owns its data, and queries lend them without copy
 | `withdraw(key, period, recorded)` | Leaves the key with no value over the period. |
 | `write_all(changes, recorded)` | Makes a list of `Change { key, value, period }` in order, all or none. A `value` of none withdraws. |
 
-A write is late if it's recorded before `latest_recorded`, the moment of the latest write to any key, or at or before `latest_closed` (see below). It then fails with `LateWrite { recorded, latest, is_closed }` and changes nothing. `latest` is the later of those two moments. `is_closed` says whether it's the closed one, as it is if they're equal. A write at the same moment as the latest one is accepted unless that moment is closed, and wins over those before it.
+A write is late if it's recorded before `latest_recorded`, the moment of the latest write that was made to any key, or at or before `latest_closed` (see below). It then fails with `LateWrite { recorded, latest, is_closed }` and changes nothing. `latest` is the later of those two moments. `is_closed` says whether it's the closed one, as it is if they're equal. A write at the same moment as the latest one is accepted unless that moment is closed, and wins over those before it.
 
 A refused write doesn't hand its value back. If the value can't be copied, first check that your moment is at or after `latest_recorded`, and after `latest_closed`. One that's none is never in the way.
 
-**Take recording and closing moments from a clock, or check them against one.** The map takes them on trust, however far ahead, and neither can be undone. One mistyped year, such as 2072 for 2027, blocks every write to every key until then.
+**Take recording and closing moments from a clock, or check them against one.** The map takes them on trust, however far ahead, and neither can be undone, even by taking the write back. One mistyped year, such as 2072 for 2027, blocks every write to every key until then.
+
+## Taking back a slip
+A clerk types 52000 for 5200, which covers Ann's later raise and her unpaid leave. Taking it back uncovers them, and hands the write back to be fixed.
+
+```stet
+var salaries = BitemporalMap<Text, Int, Int, Int>.new()
+salaries.set("Ann", 5000, Period.starting(1), recorded: 10)
+salaries.set("Ann", 6000, Period.starting(6), recorded: 20)
+salaries.withdraw("Ann", Period.between(8, 9), recorded: 30)
+salaries.set("Ann", 52000, Period.starting(2), recorded: 40)  // The slip.
+
+slip = salaries.take_back("Ann")
+Console.print("took back {slip.value else 0} {slip.period}")
+salaries.set("Ann", 5200, Period.between(slip.period.start, 6), slip.recorded)
+for segment in salaries.timeline("Ann") {
+  Console.print("{segment.value} {segment.period}, recorded at {segment.recorded}")
+}
+```
+```text
+took back 52000 from 2 on
+5000 from 1 until 2, recorded at 10
+5200 from 2 until 6, recorded at 40
+6000 from 6 until 8, recorded at 20
+6000 from 9 on, recorded at 20
+```
+
+`take_back(key)` removes the key's last write, and returns it as a `Write { value, period, recorded }`. The value is handed over and never copied, and is none for a withdrawal. Every query then answers as if that write had never been made, so it's in no audit trail or report.
+- Each change in a batch is a write of its own. A second call takes back the key's write before that one.
+- A key with no writes left is no longer in `keys`, and can be written again.
+- `latest_recorded` and `latest_closed` stay as they were.
+
+**Only a write that's recorded at `latest_recorded` can be taken back, and only until that moment is closed.** What an earlier or a closed moment knew is final, so once any key has had a write at a later moment, mend a slip with a new write. A call that takes nothing back changes nothing, and fails with a `CantTakeBack`:
+
+| Case | How it prints |
+|-|-|
+| `:no_writes` | the key has no write to take back |
+| `:too_late(late)`, with the `LateWrite` that a new write at that moment would get | a write recorded at 20 can't be taken back, since one was recorded at 30 |
+| The same, if `late.is_closed` | a write recorded at 30 can't be taken back, since the map is closed through 35 |
 
 ## Making a report repeatable
 What a moment knew can change until you close it, or record a later one. So close the moment first, run the report as known at it, and keep that moment with the report.
@@ -108,18 +146,21 @@ If the previous run closed 15, when Ann had 5000, and her raise was recorded at 
 - If you give a period as `within`, entries are cut to it, and those outside it are left out.
 - Equal moments give an empty report, and so does a key that was never written. If `since` is after `known_at`, the call fails with `BackwardReport { since, known_at }`.
 
-Neither moment has to be closed. But a report never changes once its `known_at` is closed, or is before the latest write. Until then more can be recorded at that moment, and the next report, which starts from it, would miss that.
+Neither moment has to be closed. But a report never changes once its `known_at` is closed, or is before `latest_recorded`. Until then a write can be made or taken back at that moment, and the next report, which starts from it, would miss that.
 
 ## Costs
-After finding its key, a lookup takes O(log² n) for a key with n writes, however their periods overlap. An audit trail takes that for each entry, a timeline takes O(n), and `writes` takes O(log n). `snapshot` and `keys` make a lookup for every key that the map has. A write takes O(log n) amortized, since every 8th one adds to the key's index. Closing takes O(1), and keeps just one moment. Nothing is ever discarded. Each value is stored once, and the index takes up to O(n log n).
+After finding its key, a lookup takes O(log² n) for a key with n writes, however their periods overlap. An audit trail takes that for each entry, a timeline takes O(n), and `writes` takes O(log n). `snapshot` and `keys` make a lookup for every key that the map has. A write takes O(log n) amortized, since every 8th one adds to the key's index. Closing takes O(1), and keeps just one moment. Nothing is discarded unless it's taken back. Each value is stored once, and the index takes up to O(n log n).
 
-A report takes O(log² n) for each write between its two moments, and for each old stretch that those replace. Other writes and keys add only the searches that find those writes and their keys, and `revisions_of` goes through no other key's writes. For this, each write also keeps a number and a second copy of its moment, which is 16 bytes with Int moments, and each key is kept twice.
+A report takes O(log² n) for each write between its two moments, and for each old stretch that those replace. Other writes and keys add only the searches that find those writes and their keys, and `revisions_of` goes through no other key's writes. For this, a key's first write at each moment also keeps a number and a second copy of that moment, which is 16 bytes with Int moments, and each key is kept twice.
 
-test/large.stet times a million writes. On one machine, a write took 0.2 to 0.5 µs. A random lookup took 0.9 µs with the writes spread over 10,000 keys, and 4 to 11 µs with all of them on one key. A report of one revision took 1 to 3 µs, among a million readings or a million keys, and one with a million entries took 0.2 to 3 s. Memory peaked at 430 MB.
+`take_back` finds its key, and goes through no other key's writes. It takes O(1), apart from freeing what its write added to the key's index. Later queries spend nothing on that write, or on a key that has none left. The write that takes its place adds to the index again, so the amortized cost above doesn't cover doing that over and over. It's most when the write's number is a large power of 8: each slip at a key's 4,096th write cost 0.1 ms, and at its 262,144th, 6 ms.
+
+test/large.stet times a million writes. On one machine, a write took 0.2 to 0.5 µs. A random lookup took 0.9 µs with the writes spread over 10,000 keys, and 4 to 11 µs with all of them on one key. A report of one revision took 1 to 3 µs, among a million readings or a million keys, and one with a million entries took 0.2 to 3 s. Taking back a write took under 0.4 µs, or 2 to 3 µs when it removed one of a million keys. Memory peaked at 430 MB.
 
 ## What's proved
 - `get` returns what a scan gives: the value of the last known write that covers the time.
 - A write or a batch is refused exactly when it's late. It then changes nothing, and its `LateWrite` has the right two moments and says whether a closing was in its way. Otherwise it's added to its key's history, and every earlier write is kept.
+- `take_back` is refused exactly when the key has no write, or a new write at its last one's moment would be late. It then changes nothing, and its failure says which, with the right two moments. Otherwise it returns the key's last write and removes just that one, so every other write is kept, in its order. It never changes `latest_recorded` or `latest_closed`.
 - `latest_closed` starts as none, and is then the latest moment that has been closed. No write changes it. Closing leaves every key's writes and `latest_recorded` as they were.
 - A timeline is in order, has no overlaps, and shows at every time just what `get` answers. One write gives the answer all through a segment. The segment has that write's `recorded`, and ends only where that write stops giving the answer.
 - `corrections` returns exactly the known writes that cover the time, and `writes` all the known ones, in the order written.
@@ -127,24 +168,26 @@ test/large.stet times a million writes. On one machine, a write took 0.2 to 0.5 
 - A report, of one key or of the whole map, tells the whole change and nothing else. Within the keys and period asked about, a time is in an entry exactly when different writes give its two answers, and at least one has a value. All through an entry, its sides have the values and moments of the same two writes, which are those that lookups find. Entries are in order and don't overlap, and one ends only where either write stops giving its answer, or the period asked about ends.
 - A report is refused exactly when its first moment is after its second, and its `BackwardReport` has both.
 - `get` uses its key's index. For a key with n writes, it tests one write's period, or searches one part of the index, at most 7 times for each digit of n in base 8, which is 49 times for a million. Other keys' writes don't add to that.
-- Every write, closing and query ends, and no closing or query panics.
+- Every write, closing, query and `take_back` ends, and no closing, query or `take_back` panics.
 
 These laws are proved too, in proved.stet:
-- No write or batch changes what `get`, `timeline`, `corrections`, `writes`, `snapshot`, `keys`, `revisions` or `revisions_of` reports for a `known_at` before its own moment. Once a later moment has been recorded, no series of calls does.
+- No write or batch changes what `get`, `timeline`, `corrections`, `writes`, `snapshot`, `keys`, `revisions` or `revisions_of` reports for a `known_at` before its own moment, and nor does taking a write back. Once a later moment has been recorded, no series of calls does.
 - Once a moment is closed, no series of calls changes what any of those queries reports as known at that moment or an earlier one.
 - Closing changes no answer of any of them, with or without a `known_at`.
+- Once a write is taken back, each of those queries answers as it does for a map that has just the other writes.
+- A `set` or a `withdraw` that was accepted can always be taken back at once, and another write is then accepted at the same moment.
 - A write or a batch changes no answer of `get` outside its own keys and periods.
 
 **Where the proofs stop.** The first list is proved with Int for all four types, and again with Text keys, Int values and Date times, since the demo makes every call. The laws are proved only for Int. For other types, a claim on your own function has Stet prove the ones that it relies on. The proofs assume the claims of Stet's own libraries, and don't cover running out of memory.
 
 ## What's only tested
-- **Other types.** Every query is compared with a plain list of writes, after single writes, batches and closings. That's done with numbers, with text, dates and moments, and with tuples and lists.
-- **How the costs grow.** The proof about `get` counts only its tests and searches. It leaves out the work inside a search, and that of finding the key and the known writes. test/costs.py counts all the work of closing and of every kind of write and query, and the memory that writes take, at two sizes with Text keys and times. It fails if one grows faster than Costs says, or if a lookup or a small report goes through other keys. Nothing is proved of a report's cost. test/large.stet also checks that 10,000 small reports on a million writes take under 10 seconds.
+- **Other types.** Every query is compared with a plain list of writes, after single writes, batches, closings and taking back. That's done with numbers, with text, dates and moments, and with tuples and lists.
+- **How the costs grow.** The proof about `get` counts only its tests and searches. It leaves out the work inside a search, and that of finding the key and the known writes. test/costs.py counts all the work of closing, of taking back and of every kind of write and query, and the memory that writes take, at two sizes with Text keys and times. It fails if one grows faster than Costs says, if a lookup, a small report or `take_back` goes through other keys, or if what was taken back slows a later report, `snapshot` or `keys`. Nothing is proved of the cost of a report or of `take_back`. test/large.stet also checks that 10,000 small reports on a million writes take under 10 seconds.
 - **How a period or a failure prints.**
 
 ## What's checked at run time
-`stet add` reports 2 calls of `panic` and 10 unproved guards. No input should reach any of them:
-- The guards check five positions that come out of an index, that two ranges of writes don't run backward, that a segment or a report's entry isn't empty, and that a report has no more stretches than its writes could make. For the types above, they're proved never to fail. They stay in the code because Stet only removes a guard whose proof is short.
+`stet add` reports 2 calls of `panic` and 16 unproved guards. No input should reach any of them:
+- The guards check five positions that come out of an index, six that are used to add or take back a write, that two ranges of writes don't run backward, that a segment or a report's entry isn't empty, and that a report has no more stretches than its writes could make. For the types above, they're proved never to fail. They stay in the code because Stet only removes a guard whose proof is short.
 - Both calls of `panic` are in Stet's SortedMap, which holds the keys. One is a check of its own, and the other is its limit of 2^48 keys. That's why a write isn't proved free of panics, though adding it to its key's history is.
 
-So a program that says `must terminate` or `must only panic explicitly` can use this package, and one that says `must not panic` is refused. Because of the guards, that's so even for a module that only calls `get`, `timeline`, `corrections`, `snapshot` or a report.
+So a program that says `must terminate` or `must only panic explicitly` can use this package, and one that says `must not panic` is refused. Because of the guards, that's so even for a module that only calls `get`, `timeline`, `corrections`, `snapshot`, `take_back` or a report.
