@@ -158,31 +158,33 @@ A report takes O(log² n) for each write between its two moments, and for each o
 test/large.stet times a million writes. On one machine, a write took 0.2 to 0.5 µs. A random lookup took 0.9 µs with the writes spread over 10,000 keys, and 4 to 11 µs with all of them on one key. A report of one revision took 1 to 3 µs, among a million readings or a million keys, and one with a million entries took 0.2 to 3 s. Taking back a write took under 0.4 µs, or 2 to 3 µs when it removed one of a million keys. Memory peaked at 430 MB.
 
 ## What's proved
-- `get` returns what a scan gives: the value of the last known write that covers the time.
-- A write or a batch is refused exactly when it's late. It then changes nothing, and its `LateWrite` has the right two moments and says whether a closing was in its way. Otherwise it's added to its key's history, and every earlier write is kept.
-- `take_back` is refused exactly when the key has no write, or a new write at its last one's moment would be late. It then changes nothing, and its failure says which, with the right two moments. Otherwise it returns the key's last write and removes just that one, so every other write is kept, in its order. It never changes `latest_recorded` or `latest_closed`.
+- `get` returns the value of the last known write that covers the time.
+- A write or a batch is refused exactly when it's late. It then changes nothing, and its `LateWrite` says which moment was in its way, and whether that's closed. Otherwise each change is added to its key's writes, and every earlier write is kept.
+- `take_back` is refused exactly when the key has no write, or its last write's moment is closed or before `latest_recorded`. It then changes nothing, and its failure gives the right reason and moments.
+- Otherwise `take_back` returns the key's last write, and removes just that one. Every other write is kept, in its order, and `latest_recorded` and `latest_closed` stay as they were.
 - `latest_closed` starts as none, and is then the latest moment that has been closed. No write changes it. Closing leaves every key's writes and `latest_recorded` as they were.
 - A timeline is in order, has no overlaps, and shows at every time just what `get` answers. One write gives the answer all through a segment. The segment has that write's `recorded`, and ends only where that write stops giving the answer.
 - `corrections` returns exactly the known writes that cover the time, and `writes` all the known ones, in the order written.
 - `snapshot` has exactly the keys and values that `get` would give, and `keys` exactly those with a known write. Both are in order.
-- A report, of one key or of the whole map, tells the whole change and nothing else. Within the keys and period asked about, a time is in an entry exactly when different writes give its two answers, and at least one has a value. All through an entry, its sides have the values and moments of the same two writes, which are those that lookups find. Entries are in order and don't overlap, and one ends only where either write stops giving its answer, or the period asked about ends.
+- A report lists every change within the keys and period asked about, and nothing else. A change is a time at which different writes give the answers at the report's two moments, and at least one of them has a value.
+- All through a report's entry, `before` and `after` are what lookups find at those two moments. Entries are in order and don't overlap. One ends only where another write, or none, takes over on either side, or the period asked about ends.
 - A report is refused exactly when its first moment is after its second, and its `BackwardReport` has both.
-- `get` uses its key's index. For a key with n writes, it tests one write's period, or searches one part of the index, at most 7 times for each digit of n in base 8, which is 49 times for a million. Other keys' writes don't add to that.
+- `get` makes few searches of its key's index: at most 49 for a key with a million writes, and 7 more each time those grow eightfold. That it does no other slow work is only tested.
 - Every write, closing, query and `take_back` ends, and no closing, query or `take_back` panics.
 
-These laws are proved too, in proved.stet:
-- No write or batch changes what `get`, `timeline`, `corrections`, `writes`, `snapshot`, `keys`, `revisions` or `revisions_of` reports for a `known_at` before its own moment, and nor does taking a write back. Once a later moment has been recorded, no series of calls does.
-- Once a moment is closed, no series of calls changes what any of those queries reports as known at that moment or an earlier one.
-- Closing changes no answer of any of them, with or without a `known_at`.
-- Once a write is taken back, each of those queries answers as it does for a map that has just the other writes.
+These laws are proved too, in proved.stet. The first four cover every query, including reports.
+- Making a write or a batch, or taking a write back, never changes what was known before that write's moment.
+- Once a moment is closed, or is before `latest_recorded`, no series of calls changes what was known at it, or earlier.
+- Closing changes no answer, with or without a `known_at`.
+- Once a write is taken back, every query answers as if it had never been made.
 - A `set` or a `withdraw` that was accepted can always be taken back at once, and another write is then accepted at the same moment.
 - A write or a batch changes no answer of `get` outside its own keys and periods.
 
-**Where the proofs stop.** The first list is proved with Int for all four types, and again with Text keys, Int values and Date times, since the demo makes every call. The laws are proved only for Int. For other types, a claim on your own function has Stet prove the ones that it relies on. The proofs assume the claims of Stet's own libraries, and don't cover running out of memory.
+**Where the proofs stop.** Both lists are proved with Int for all four types. The first is also proved with Text keys, Int values and Date times, except for what it says of `get` itself, which the demo doesn't call. To prove a rule for your own types, write a claim that relies on it, and Stet will prove both. The proofs assume the claims of Stet's own libraries, and don't cover running out of memory.
 
 ## What's only tested
 - **Other types.** Every query is compared with a plain list of writes, after single writes, batches, closings and taking back. That's done with numbers, with text, dates and moments, and with tuples and lists.
-- **How the costs grow.** The proof about `get` counts only its tests and searches. It leaves out the work inside a search, and that of finding the key and the known writes. test/costs.py counts all the work of closing, of taking back and of every kind of write and query, and the memory that writes take, at two sizes with Text keys and times. It fails if one grows faster than Costs says, if a lookup, a small report or `take_back` goes through other keys, or if what was taken back slows a later report, `snapshot` or `keys`. Nothing is proved of the cost of a report or of `take_back`. test/large.stet also checks that 10,000 small reports on a million writes take under 10 seconds.
+- **How the costs grow.** No call's running time is proved. The proof about `get` counts its searches and none of its other work, so a `get` that scanned every write could still pass it. test/costs.py counts all the work of closing, of taking back and of every kind of write and query, and the memory that writes take, at two sizes with Text keys and times. It fails if one grows faster than Costs says, if a lookup, a small report or `take_back` goes through other keys, or if what was taken back slows a later report, `snapshot` or `keys`. test/large.stet also checks that 10,000 small reports on a million writes take under 10 seconds.
 - **How a period or a failure prints.**
 
 ## What's checked at run time
