@@ -25,3 +25,24 @@ Two statements said more than the proofs do, and README.md now says less. The pr
 - **Every call is proved with Text keys and dates, "since the demo makes every call".** The demo hasn't called `get` since 0fcf6d3, so `stet prove -v` lists its claims only for Int. The comment at the top of demo/main.stet still says that it makes every call.
 
 `stet prove` notes that `get`'s claims would hold if it just returned its key. That didn't bear out: two wrong versions of `get` were both refused.
+
+## 2027-01-06, at 6f3d4a0
+**No bug found.** This review looked where the one above didn't, and the five gaps above still stand.
+
+### What was tried
+All of it went through separate programs that add the package.
+- **Long waves of writing and taking back, against a plain list of writes.** They had up to 3,000 keys and over 20,000 writes to one key, and the map was copied and restored along the way. Thirteen sets of types included Bool, `()`, Char, Decimal, Timestamp, distinct and refined types, arrays, bytes, Box, Frozen and text with NULs. Every query agreed, in native, JavaScript and WebAssembly builds.
+- **Whether the money adds up.** Seven clerks' tasks wrote and took back while another made 400 pay runs, by README.md's recipe. After each run, what had been paid for every person and month was what was due.
+- **Unusual values.** Queries and `take_back` don't copy a 200 MB value. One with a cleanup is cleaned up just once, and not when it's taken back and entered again. A stored function works, as does a map inside a map.
+- **Feeding a map's answers back into it.** That gives the right answers, and doesn't copy the map. The compiler refuses to let a lent value be used after `take_back`.
+- **Memory and size.** Two million rounds of writes, refusals, queries and taking back, all with text, stayed under 14 MB. Twelve million keys in descending order took 3.4 s to write, and 3.5 s to take back.
+- **An importer's own claims,** about `set`, `get` and `take_back` with Text, Decimal, Date and Moment. They're proved, as README.md promises, and the program can be released.
+
+### More gaps for the owner to decide
+The program does what README.md says in each, but each could hurt a user.
+1. **README.md's pay run can lose back pay without warning.** Ann has 5000 from 1 on (10), 15 is closed, and she's raised to 5500 from 3 on (20). `print_back_pay` at 25, with months 1 to 4 paid, says that she's owed 500 a month. It prints nothing in these two cases:
+   - Something else closed 22 first. The next run, at 35, prints nothing either. README.md warns of this in one sentence.
+   - It's a second try at 25, as it would be if paying had failed the first time. README.md doesn't warn of this, though its example takes the closing as a sign that the run was paid.
+2. **A clerk can take back another clerk's write.** At 40, one sets Ann to 52000 from 2 on, and another sets her to 6000 from 9 on. The first clerk's `take_back("Ann")` removes the 6000, and leaves the 52000. The ticket asks for this, and the caller can tell from the write that's handed back. It's likeliest when recording moments are dates.
+3. **A narrow `within` doesn't make a report quick.** One key has 2,097,151 scattered readings. A report from none, within a period that holds one reading, takes 0.2 s, and 100 of them took 20 s. That fits Costs, which counts every write between the two moments, but paging through a large report this way would take very long.
+4. **A slip at a large power of 8 can cost more than README.md's example.** With scattered readings, each slip at a key's 262,144th write took 16 to 19 ms, where README.md measured 6 ms. At the 2,097,152nd, each took 0.2 s.
