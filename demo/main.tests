@@ -50,3 +50,30 @@ test "the demo finds Ann's back pay, refuses to rewrite the past, and repeats a 
     "Refused: a write recorded at 2026-07-26 can't be taken back, since the map is closed through 2026-08-25",
   ]
 }
+
+type Office { salaries: Salaries }
+
+// Makes a month's run, and returns what it prints. Paying fails unless `is_paid`.
+fn Office.run(edit self, month: Int, is_paid: Bool) -> List<Text> {
+  _ = is_paid  // The pay run has no way to hear of this.
+  var stdout = FakeStdout.new()
+  with Console = edit stdout { run_payroll(edit @salaries, month) }
+  stdout.out.utf8_lossy().lines().map(line => "{line}")
+}
+
+test "April's run lists the same back pay each time it's tried, and May's lists none" {
+  var office = Office { salaries: Salaries.new() }
+  office.salaries.set("Ann", 5000, Period.starting(date(1, 1)), recorded: date(1, 2))
+  for month in 1..=3 { _ = office.run(month, is_paid: true) }
+  office.salaries.set("Ann", 5500, Period.starting(date(2, 1)), recorded: date(4, 10))
+  for is_paid in [false, false, true] {
+    expect office.run(4, is_paid) == [
+      "The payroll for 2026-04-25:",
+      "  Ann: 5500",
+      "  Ann's back pay for 2026-02-25: paid 5000, due 5500, owed 500",
+      "  Ann's back pay for 2026-03-25: paid 5000, due 5500, owed 500",
+    ]
+  }
+
+  expect office.run(5, is_paid: true) == ["The payroll for 2026-05-25:", "  Ann: 5500"]
+}

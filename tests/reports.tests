@@ -190,23 +190,3 @@ test "a report lends values that can't be copied or compared" {
     and entry.after.value?.millimeters == 2.0
     and entry.after.recorded == january(6)
 }
-
-// This is README.md's pay run.
-fn back_pay(edit salaries: Salaries, now: Int, paid: Period<Int>) -> List<Text> {
-  previous = salaries.latest_closed
-  salaries.close_through(now)
-  salaries.revisions(since: previous, known_at: salaries.latest_closed, within: paid).map(entry => {
-    (was, due) = (entry.before.value else 0, entry.after.value else 0)
-    "{entry.key} is owed {due - was} a month {entry.period}"
-  })
-}
-
-test "a backdated raise is paid by the next run, and only by that one" {
-  var salaries = Salaries.new()
-  salaries.set("Ann", 5000, Period.starting(1), recorded: 10)
-  salaries.close_through(15)
-  salaries.set("Ann", 5500, Period.starting(3), recorded: 20)
-  expect back_pay(edit salaries, now: 25, paid: Period.between(1, 5))
-    == ["Ann is owed 500 a month from 3 until 5"]
-  expect back_pay(edit salaries, now: 35, paid: Period.between(1, 6)).is_empty()
-}

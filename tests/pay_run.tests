@@ -1,0 +1,70 @@
+// README.md's pay run, which people will copy.
+
+import bitemporal { BitemporalMap, Period }
+import system { FakeStdout }
+
+fn print_back_pay(edit salaries: BitemporalMap<Text, Int, Int, Int>, now: Int, paid: Period<Int>) {
+  previous = salaries.latest_closed  // Read this before you close. It's none before the first run.
+  salaries.close_through(now)
+  for entry in salaries.revisions(since: previous, known_at: salaries.latest_closed, within: paid) {
+    (was, due) = (entry.before.value else 0, entry.after.value else 0)
+    Console.print("{entry.key} is owed {due - was} a month {entry.period}")
+  }
+}
+
+const readme: [u8] = embed "../README.md"
+const this_file: [u8] = embed "pay_run.tests"
+
+test "the pay run that's tested here is README.md's, word for word" {
+  section = readme.cut_bytes("## Reporting what changed").1 else panic("the section is there")
+  example = section.cut_bytes("```stet\n").1 else panic("the section has an example")
+  expect this_file.contains(example.cut_bytes("```").0)
+}
+
+type Office { salaries: BitemporalMap<Text, Int, Int, Int> }
+
+// Makes a run with months 1 to 4 paid, and returns what it lists. Paying fails unless `is_paid`.
+fn Office.run(edit self, now: Int, is_paid: Bool) -> List<Text> {
+  _ = is_paid  // The pay run has no way to hear of this.
+  var stdout = FakeStdout.new()
+  with Console = edit stdout { print_back_pay(edit @salaries, now, Period.between(1, 5)) }
+  stdout.out.utf8_lossy().lines().map(line => "{line}")
+}
+
+fn with_unpaid_raise() -> Office {
+  var office = Office { salaries: BitemporalMap.new() }
+  office.salaries.set("Ann", 5000, Period.starting(1), recorded: 10)
+  _ = office.run(15, is_paid: true)
+  office.salaries.set("Ann", 5500, Period.starting(3), recorded: 20)
+  office
+}
+
+const raise: Text = "Ann is owed 500 a month from 3 until 5"
+
+test "a backdated raise is paid by the next run, and only by that one" {
+  var office = with_unpaid_raise()
+  expect office.run(25, is_paid: true) == [raise]
+  expect office.run(35, is_paid: true).is_empty()
+}
+
+test "a second try lists the same, after paying failed" {
+  var office = with_unpaid_raise()
+  expect office.run(25, is_paid: false) == [raise]
+  expect office.run(25, is_paid: true) == [raise]
+  expect office.run(35, is_paid: true).is_empty()
+}
+
+test "a closing between two runs hides nothing" {
+  var office = with_unpaid_raise()
+  office.salaries.close_through(22)
+  expect office.run(25, is_paid: true) == [raise]
+  expect office.run(35, is_paid: true).is_empty()
+}
+
+test "a run stops at its own moment, though a later one is closed" {
+  var office = with_unpaid_raise()
+  office.salaries.set("Ann", 5600, Period.starting(3), recorded: 28)
+  office.salaries.close_through(30)
+  expect office.run(25, is_paid: true) == [raise]
+  expect office.run(35, is_paid: true) == ["Ann is owed 100 a month from 3 until 5"]
+}
