@@ -77,3 +77,49 @@ test "April's run lists the same back pay each time it's tried, and May's lists 
 
   expect office.run(5, is_paid: true) == ["The payroll for 2026-05-25:", "  Ann: 5500"]
 }
+
+type Month = Int where 1 <= it <= 6
+type Days = Int where 0 <= it <= 20
+type Event = set(Month, u8?, Days) | close(Days) | try_run | pay_run
+type Events = List<Event> where it.size <= 40
+
+fn after(day: Date, days: Int) -> Date { day.plus_days(days) else panic("the year is in range") }
+
+// What a run pays in all. Every line but its heading ends with an amount.
+fn total_of(lines: [Text]) -> Int {
+  lines.filter_map(line => line.words().last()?.to_int()).sum()
+}
+
+test "paid runs add up to what's due, and every try of a run lists the same" (events: Events) {
+  var office = Office { salaries: Salaries.new() }, today = date(1, 1)
+  var month = 1, received = 0, first_try: List<Text>? = none
+  for event in events {
+    if office.salaries.latest_closed is some(closed) { today = max(today, after(closed, 1)) }
+    match event {
+      :set(start, salary, days) => {
+        today = after(today, days)
+        match salary {
+          some(amount) => office.salaries.set("Ann", amount, Period.starting(date(start, 1)), today)
+          none => office.salaries.withdraw("Ann", Period.starting(date(start, 1)), today)
+        }
+      }
+      :close(days) => office.salaries.close_through(after(today, days))
+      :try_run | :pay_run => {
+        if month > 12 { continue }  // The demo has only one year.
+        lines = office.run(month, is_paid: event is :pay_run)
+        expect lines == (first_try else lines)
+        first_try = lines
+        if event is :pay_run {
+          received += total_of(lines)
+          dues = List.filled_by(month, at => {
+            office.salaries.get("Ann", at: payday(at + 1), known_at: payday(month)) else 0
+          })
+
+          expect received == dues.sum()
+          month += 1
+          first_try = none
+        }
+      }
+    }
+  }
+}

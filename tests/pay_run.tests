@@ -68,3 +68,62 @@ test "a run stops at its own moment, though a later one is closed" {
   expect office.run(25, is_paid: true) == [raise]
   expect office.run(35, is_paid: true) == ["Ann is owed 100 a month from 3 until 5"]
 }
+
+type Month = Int where 0 <= it <= 5
+type Gap = Int where 0 <= it <= 3
+data Entry { is_bob: Bool, salary: u8?, start: Month, length: Gap, delay: Gap }
+
+// A run's moment is counted from the last one that was paid, so many runs are second tries.
+type Event = enter(Entry) | close(Gap) | try_run(Gap) | pay_run(Gap)
+
+fn Office.first_open_moment(self) -> Int {
+  max(@salaries.latest_recorded else 0, (@salaries.latest_closed else 0) + 1)
+}
+
+fn Office.enter(edit self, entry: Entry) {
+  (start, length) = (Int(entry.start), entry.length)
+  key: Text = if entry.is_bob { "Bob" } else { "Ann" }
+  period = if length == 0 { Period.starting(start) } else { Period.between(start, start + length) }
+  recorded = @first_open_moment() + entry.delay
+  match entry.salary {
+    some(salary) => @salaries.set(key, salary, period, recorded)
+    none => @salaries.withdraw(key, period, recorded)
+  }
+}
+
+// Adds what a run lists to what each person has had for each month.
+fn pay_out(edit received: Map<(Text, Int), Int>, lines: [Text]) {
+  for line in lines {
+    words = line.words().list()
+    [amount, start, end] = words.filter_map(word => word.to_int()) else panic("a line has three")
+    for month in start..end { received.get_or_insert(("{words[0]}", month), 0) += amount }
+  }
+}
+
+test "paid runs add up to what's due, and every try of a run lists the same" (events: List<Event>) {
+  var office = Office { salaries: BitemporalMap.new() }, paid_at = 0
+  var received = Map<(Text, Int), Int>(), tries = Map<Int, List<Text>>()
+  for event in events {
+    match event {
+      :enter(entry) => office.enter(entry)
+      :close(gap) => office.salaries.close_through(office.first_open_moment() + gap)
+      :try_run(gap) | :pay_run(gap) => {
+        now = paid_at + gap
+        lines = office.run(now, is_paid: event is :pay_run(_))
+        expect lines == tries.get_or_insert(now, lines)
+        if event is :pay_run(_) {
+          pay_out(edit received, lines)
+          paid_at = now
+          tries.clear()
+        }
+      }
+    }
+
+    for name in ["Ann", "Bob"] {
+      for month in 1..=4 {
+        due = office.salaries.get(name, at: month, known_at: paid_at) else 0
+        expect (received.get(("{name}", month)) else 0) == due
+      }
+    }
+  }
+}
