@@ -20,6 +20,7 @@
 14. **Taking back is refused exactly when the key has no write, or a new write at its last one's moment would be late.** It then changes nothing.
 15. **Once a write has been taken back, every query answers as if it had never been made.** It's the key's last write that goes, and it's handed back whole, without copying its value. Every other write is kept, in its order, and `latest_recorded` and `latest_closed` stay as they were.
 16. **Taking back goes through no other key's writes,** and leaves nothing behind that a later query has to go through.
+17. **The pay runs that are paid list each change once,** in README.md and in the demo, however often one is tried and whatever else closes the map. A run lists what changed from the last run that was paid to its own moment, so it lists the same each time it's tried, until it or another is paid.
 
 ## Other rules
 - Only a period's end can be open. "Since always" takes the earliest time that the user's type has.
@@ -34,4 +35,5 @@
 - A report with none at either end is never refused. If its first moment is after every write, it's empty.
 - A report tells writes apart, and not values. A value that's written again is listed, and two writes at one moment get an entry each.
 - The map doesn't read a clock, so it takes each recording moment and each closing on trust, however far ahead.
+- The demo's pay run is always for the first month that hasn't been paid.
 - The package needn't be usable under `must not panic`.

@@ -88,8 +88,8 @@ took back 52000 from 2 on
 What a moment knew can change until you close it, or record a later one. So close the moment first, run the report as known at it, and keep that moment with the report.
 
 ```stet
-salaries.close_through(35)
-bookmark = salaries.latest_closed  // This is 35, unless a later moment was closed already.
+bookmark = 35
+salaries.close_through(bookmark)
 payroll = salaries.snapshot(at: 4, known_at: bookmark)  // This will always give the same answer.
 ```
 
@@ -100,7 +100,7 @@ payroll = salaries.snapshot(at: 4, known_at: bookmark)  // This will always give
 
 Closing is no write. It changes no answer, and leaves `latest_recorded` as it was. A correction can still be about any time, so long as it's recorded after the closed moment.
 
-Read the bookmark after you close, since a `known_at` of none sees every later write. Don't use `latest_recorded` as one: more can be written at that moment, and on an empty map it's none.
+Don't read the bookmark from the map. `latest_closed` moves whenever anything closes a later moment, and more can be written at `latest_recorded`. Both also start as none, and a `known_at` of none sees every later write.
 
 ## Asking
 Every query sees the writes that were recorded at or before `known_at`. Leave that out, or pass none, to see them all.
@@ -115,19 +115,30 @@ Every query sees the writes that were recorded at or before `known_at`. Leave th
 | `keys(known_at)` | Each key that has been written, in order, even if it was withdrawn. |
 
 ## Reporting what changed
-A pay run closes its moment, and asks what has been learned since the previous run about the months that are already paid.
+A pay run closes its moment, and asks what has been learned since the last run that was paid, about the months that are already paid.
 
 ```stet
-fn print_back_pay(edit salaries: BitemporalMap<Text, Int, Int, Int>, now: Int, paid: Period<Int>) {
-  previous = salaries.latest_closed  // Read this before you close. It's none before the first run.
+fn run_back_pay<E>(
+  edit salaries: BitemporalMap<Text, Int, Int, Int>,
+  edit last_paid: Int?,  // The moment of the last run that was paid. It starts as none.
+  now: Int,
+  paid_months: Period<Int>,
+  pay: fn([Revision<Text, Int, Int, Int>]) fails E,  // This pays all of the entries, or none.
+) fails E | BackwardReport<Int> {
   salaries.close_through(now)
-  for entry in salaries.revisions(since: previous, known_at: salaries.latest_closed, within: paid) {
+  entries = salaries.revisions(since: last_paid, known_at: now, within: paid_months)
+  for entry in entries {
     (was, due) = (entry.before.value else 0, entry.after.value else 0)
     Console.print("{entry.key} is owed {due - was} a month {entry.period}")
   }
+
+  pay(entries)
+  last_paid = now  // This comes last, so that a run that wasn't paid can be tried again.
 }
 ```
-If the previous run closed 15, when Ann had 5000, and her raise was recorded at 20, then a run at 25 with months 1 to 4 paid prints `Ann is owed 500 a month from 3 until 5`. If anything else closes the map too, keep the previous run's moment yourself.
+If a run at 15 was paid, when Ann had 5000, and her raise was recorded at 20, then a run at 25 with months 1 to 4 paid prints `Ann is owed 500 a month from 3 until 5`. If paying fails, a second try at 25 prints the same. Once it's paid, no run lists that change again, and one at an earlier moment fails with `BackwardReport`.
+
+**Keep `last_paid` yourself, and save it together with the payments.** `latest_closed` can't stand in for either of a run's moments, since a run that wasn't paid moves it too, and so does anything else that closes the map. A month that's paid for the first time has to be paid as known at its run's `now`, or the next run's back pay would be off.
 
 | Call | What it returns |
 |-|-|
@@ -185,6 +196,7 @@ These laws are proved too, in proved.stet. The first four cover every query, inc
 ## What's only tested
 - **Other types.** Every query is compared with a plain list of writes, after single writes, batches, closings and taking back. That's done with numbers, with text, dates and moments, and with tuples and lists.
 - **How the costs grow.** No call's running time is proved. The proof about `get` counts its searches and none of its other work, so a `get` that scanned every write could still pass it. test/costs.py counts all the work of closing, of taking back and of every kind of write and query, and the memory that writes take, at two sizes with Text keys and times. It fails if one grows faster than Costs says, if a lookup, a small report or `take_back` goes through other keys, or if what was taken back slows a later report, `snapshot` or `keys`. test/large.stet also checks that 10,000 small reports on a million writes take under 10 seconds.
+- **The pay runs, here and in the demo.** Among generated writes, closings and failed tries, what's paid adds up to what's due, and every try of a run lists the same.
 - **How a period or a failure prints.**
 
 ## What's checked at run time

@@ -19,8 +19,9 @@ fn print_timeline(salaries: Salaries, known_at: Date) {
 }
 
 // Pays the difference for each payday before this month's, where a salary has changed since the
-// previous run.
-fn print_back_pay(salaries: Salaries, month: Int, previous_run: Date?) {
+// previous month's run.
+fn print_back_pay(salaries: Salaries, month: Int) {
+  previous_run: Date? = if month == 1 { none } else { payday(month - 1) }
   past = Period.between(date(1, 1), payday(month))
   for entry in salaries.revisions(since: previous_run, known_at: payday(month), within: past) {
     // Nothing is paid or due for a month with no salary.
@@ -58,13 +59,15 @@ fn print_payroll(salaries: Salaries, month: Int) {
   }
 }
 
-// Closing payday first means that the run can always be repeated, and that the next run misses
-// nothing by reporting from it.
-fn run_payroll(edit salaries: Salaries, month: Int) {
-  previous_run = salaries.latest_closed
+// Runs the first month that hasn't been paid. Closing payday first means that every try lists the
+// same, and that the next run misses nothing by reporting from it. `latest_closed` can't say what's
+// been paid, since a try that fails moves it too.
+fn run_payroll(edit salaries: Salaries, edit months_paid: Int, is_bank_up: Bool = true) {
+  month = months_paid + 1
   salaries.close_through(payday(month))
   print_payroll(salaries, month)
-  print_back_pay(salaries, month, previous_run)
+  print_back_pay(salaries, month)
+  if is_bank_up { months_paid = month } else { Console.print("Not paid: the bank is down") }
 }
 
 fn print_files(salaries: Salaries) {
@@ -75,12 +78,14 @@ fn print_files(salaries: Salaries) {
 }
 
 fn main() {
-  var salaries = Salaries.new()
+  var salaries = Salaries.new(), months_paid = 0
   salaries.set("Ann", 5000, Period.starting(date(1, 1)), recorded: date(1, 2))
-  for month in 1..=3 { run_payroll(edit salaries, month) }
+  while months_paid < 3 { run_payroll(edit salaries, edit months_paid) }
 
+  // April's run has to be tried twice.
   salaries.set("Ann", 5500, Period.starting(date(2, 1)), recorded: date(4, 10))
-  run_payroll(edit salaries, month: 4)
+  run_payroll(edit salaries, edit months_paid, is_bank_up: false)
+  run_payroll(edit salaries, edit months_paid)
 
   unpaid_leave = Period.between(date(7, 1), date(8, 1))
   salaries.withdraw("Ann", unpaid_leave, recorded: date(5, 4))
@@ -105,7 +110,7 @@ fn main() {
 
   // Bob's pay turns out to be wrong. The correction has to be recorded after the run, so it doesn't
   // change what that run shows, and the next run pays the difference.
-  for month in 5..=7 { run_payroll(edit salaries, month) }
+  while months_paid < 7 { run_payroll(edit salaries, edit months_paid) }
   salaries.set("Bob", 3100, unpaid_leave, recorded: date(7, 22)) catch late {
     Console.print("Refused: {late}")
   }
@@ -116,7 +121,7 @@ fn main() {
   Console.print("Taken back: {slip.value else 0} {slip.period}")
   salaries.set("Bob", 3100, slip.period, slip.recorded)
   print_payroll(salaries, month: 7)
-  run_payroll(edit salaries, month: 8)
+  run_payroll(edit salaries, edit months_paid)
 
   // What a run has paid can't be taken back.
   _ = salaries.take_back("Bob") catch reason { Console.print("Refused: {reason}") }

@@ -15,6 +15,11 @@ test "the demo finds Ann's back pay, refuses to rewrite the past, and repeats a 
     "  Ann: 5500",
     "  Ann's back pay for 2026-02-25: paid 5000, due 5500, owed 500",
     "  Ann's back pay for 2026-03-25: paid 5000, due 5500, owed 500",
+    "Not paid: the bank is down",
+    "The payroll for 2026-04-25:",
+    "  Ann: 5500",
+    "  Ann's back pay for 2026-02-25: paid 5000, due 5500, owed 500",
+    "  Ann's back pay for 2026-03-25: paid 5000, due 5500, owed 500",
     "Ann's salary, as known on 2026-03-25:",
     "  5000 from 2026-01-01 on",
     "Ann's salary, as known on 2026-05-25:",
@@ -51,23 +56,27 @@ test "the demo finds Ann's back pay, refuses to rewrite the past, and repeats a 
   ]
 }
 
-type Office { salaries: Salaries }
+type Office { salaries: Salaries, months_paid: Int = 0 }
 
-// Makes a month's run, and returns what it prints. Paying fails unless `is_paid`.
-fn Office.run(edit self, month: Int, is_paid: Bool) -> List<Text> {
-  _ = is_paid  // The pay run has no way to hear of this.
+// Makes the next run, and returns what it lists. Paying fails unless `is_paid`.
+fn Office.run(edit self, is_paid: Bool) -> List<Text> {
   var stdout = FakeStdout.new()
-  with Console = edit stdout { run_payroll(edit @salaries, month) }
-  stdout.out.utf8_lossy().lines().map(line => "{line}")
+  with Console = edit stdout {
+    run_payroll(edit @salaries, edit @months_paid, is_bank_up: is_paid)
+  }
+
+  var lines = stdout.out.utf8_lossy().lines().map(line => "{line}")
+  if not is_paid { expect lines.pop() == "Not paid: the bank is down" }
+  lines
 }
 
 test "April's run lists the same back pay each time it's tried, and May's lists none" {
   var office = Office { salaries: Salaries.new() }
   office.salaries.set("Ann", 5000, Period.starting(date(1, 1)), recorded: date(1, 2))
-  for month in 1..=3 { _ = office.run(month, is_paid: true) }
+  for _ in 1..=3 { _ = office.run(is_paid: true) }
   office.salaries.set("Ann", 5500, Period.starting(date(2, 1)), recorded: date(4, 10))
   for is_paid in [false, false, true] {
-    expect office.run(4, is_paid) == [
+    expect office.run(is_paid) == [
       "The payroll for 2026-04-25:",
       "  Ann: 5500",
       "  Ann's back pay for 2026-02-25: paid 5000, due 5500, owed 500",
@@ -75,7 +84,7 @@ test "April's run lists the same back pay each time it's tried, and May's lists 
     ]
   }
 
-  expect office.run(5, is_paid: true) == ["The payroll for 2026-05-25:", "  Ann: 5500"]
+  expect office.run(is_paid: true) == ["The payroll for 2026-05-25:", "  Ann: 5500"]
 }
 
 type Month = Int where 1 <= it <= 6
@@ -106,7 +115,7 @@ test "paid runs add up to what's due, and every try of a run lists the same" (ev
       :close(days) => office.salaries.close_through(after(today, days))
       :try_run | :pay_run => {
         if month > 12 { continue }  // The demo has only one year.
-        lines = office.run(month, is_paid: event is :pay_run)
+        lines = office.run(is_paid: event is :pay_run)
         expect lines == (first_try else lines)
         first_try = lines
         if event is :pay_run {

@@ -1,15 +1,24 @@
 // README.md's pay run, which people will copy.
 
-import bitemporal { BitemporalMap, Period }
+import bitemporal { BackwardReport, BitemporalMap, Period, Revision }
 import system { FakeStdout }
 
-fn print_back_pay(edit salaries: BitemporalMap<Text, Int, Int, Int>, now: Int, paid: Period<Int>) {
-  previous = salaries.latest_closed  // Read this before you close. It's none before the first run.
+fn run_back_pay<E>(
+  edit salaries: BitemporalMap<Text, Int, Int, Int>,
+  edit last_paid: Int?,  // The moment of the last run that was paid. It starts as none.
+  now: Int,
+  paid_months: Period<Int>,
+  pay: fn([Revision<Text, Int, Int, Int>]) fails E,  // This pays all of the entries, or none.
+) fails E | BackwardReport<Int> {
   salaries.close_through(now)
-  for entry in salaries.revisions(since: previous, known_at: salaries.latest_closed, within: paid) {
+  entries = salaries.revisions(since: last_paid, known_at: now, within: paid_months)
+  for entry in entries {
     (was, due) = (entry.before.value else 0, entry.after.value else 0)
     Console.print("{entry.key} is owed {due - was} a month {entry.period}")
   }
+
+  pay(entries)
+  last_paid = now  // This comes last, so that a run that wasn't paid can be tried again.
 }
 
 const readme: [u8] = embed "../README.md"
@@ -21,13 +30,18 @@ test "the pay run that's tested here is README.md's, word for word" {
   expect this_file.contains(example.cut_bytes("```").0)
 }
 
-type Office { salaries: BitemporalMap<Text, Int, Int, Int> }
+type Office { salaries: BitemporalMap<Text, Int, Int, Int>, last_paid: Int? = none }
+data BankIsDown {}
 
 // Makes a run with months 1 to 4 paid, and returns what it lists. Paying fails unless `is_paid`.
 fn Office.run(edit self, now: Int, is_paid: Bool) -> List<Text> {
-  _ = is_paid  // The pay run has no way to hear of this.
   var stdout = FakeStdout.new()
-  with Console = edit stdout { print_back_pay(edit @salaries, now, Period.between(1, 5)) }
+  with Console = edit stdout {
+    run_back_pay(edit @salaries, edit @last_paid, now, Period.between(1, 5), _ => {
+      if not is_paid { fail BankIsDown {} }
+    }) catch BankIsDown(_) {}
+  }
+
   stdout.out.utf8_lossy().lines().map(line => "{line}")
 }
 
@@ -67,6 +81,14 @@ test "a run stops at its own moment, though a later one is closed" {
   office.salaries.close_through(30)
   expect office.run(25, is_paid: true) == [raise]
   expect office.run(35, is_paid: true) == ["Ann is owed 100 a month from 3 until 5"]
+}
+
+test "a run that was never paid can't be paid after a later one has listed its changes" {
+  var office = with_unpaid_raise()
+  expect office.run(25, is_paid: false) == [raise]
+  expect office.run(35, is_paid: true) == [raise]
+  expect office.run(25, is_paid: true) fails BackwardReport { since: 35, known_at: 25 }
+  expect office.last_paid == 35
 }
 
 type Month = Int where 0 <= it <= 5
