@@ -33,12 +33,14 @@ WRITE = (
 
 # The key and the period of write n, how much a lookup of every key may grow, and how much a report
 # of all the writes to "a" may. In every shape, just the first write covers time 0 for "a".
+THREE_KEYS = 'if n % 5 == 0 { "a" } else if n % 2 == 0 { "b" } else { "d" }'
 SCATTERED = "span(n * 7919 % size * 2, n * 7919 % size * 2 + 1)"
 OVERWRITTEN = "if n < size - 2 { span(2 * n, 2 * n + 1) } else { span(1, 2 * size) }"
 SHAPES = {
     "scattered periods": ('"a"', SCATTERED, LOG_SQUARED, N_LOG_SQUARED),
     "nested periods": ('"a"', "span(n, 2 * size - n)", LOG_SQUARED, N_LOG_SQUARED),
     "periods that are overwritten twice": ('"a"', OVERWRITTEN, LOG_SQUARED, N_LOG_SQUARED),
+    "three keys that take turns": (THREE_KEYS, SCATTERED, LOG_SQUARED, N_LOG_SQUARED),
     "a key for each write": ('if n == 0 { "a" } else { name(n) }', "span(0, 1)", LINEAR, LOG),
     "one busy neighbor": ('if n == 0 { "a" } else { "b" }', "span(0, 1)", LOG_SQUARED, LOG),
 }
@@ -70,6 +72,21 @@ QUERIES = {
 # These make one lookup for each key, so their limit depends on the shape.
 WALKS = ["not map.snapshot(name(0)).is_empty()", "not map.keys(known_at: size - 9).is_empty()"]
 
+# Few stretches lie in any of these periods, and many writes lie between each pair of moments. So a
+# report of one key costs only searches, and one of the whole map may also search each key.
+SHORT_PERIODS = [
+    "span(-2, 1)",
+    "span(size - 4, size + 4)",
+    "Period.starting(name(2 * size - 4))",
+]
+NARROW = [
+    f"{moments}, within: {period}"
+    for moments in ["since: none", "since: 8, known_at: size - 9", "since: size / 2 + 9"]
+    for period in SHORT_PERIODS
+]
+NARROW_ONE_KEY = [f'map.revisions_of("a", {question}).size <= 8' for question in NARROW]
+NARROW_WHOLE_MAP = [f"map.revisions({question}).size <= size" for question in NARROW]
+
 # This goes through one key's writes, and no other's.
 ONE_KEY = 'not map.revisions_of("a", since: none).is_empty()'
 
@@ -79,7 +96,7 @@ CLOSING = "for n in -9..=9 { map.close_through(size + n) }; map.latest_closed ==
 
 # Each of these follows a write to "a" at moment 0 and another at 1. It comes with how much its work
 # and its memory may grow, and with calls to try after it. Only the latest moment's writes can be
-# taken back, so all the rest are recorded at 1.
+# taken back, so every slip is recorded at 1.
 SLIP = "map.set({key}, n, span(2 * n, 2 * n + 1), 1)"
 EACH = "for n in 0..size {{ {} }}".format
 NO_TRACE = {
@@ -112,6 +129,17 @@ TAKING_BACK = {
         N_LOG_N,
         NO_TRACE,
     ),
+    # Keys that have left mustn't make a busy key's writes look few enough to go through.
+    "many keys that have left, and then a busy one": (
+        EACH(SLIP.format(key="name(n)"))
+        + "; "
+        + EACH("_ = map.take_back(name(n))")
+        + "; "
+        + EACH('map.set("a", n, span(2 * n + 2, 2 * n + 3), 2 + n / 2)'),
+        N_LOG_N,
+        N_LOG_N,
+        {"map.revisions(since: none, within: span(0, 1)).size == 1": LOG_SQUARED},
+    ),
     "each slip taken back at once": (
         EACH(SLIP.format(key="name(n)") + "; _ = map.take_back(name(n))"),
         LINEAR,
@@ -125,12 +153,13 @@ def measure_slips(slips, size, queries):
     """Returns the work and the memory of making the slips, and then the work of each other call."""
     fill = (
         f"size = {size}; var map = BitemporalMap<Text, Int, Text, Int>.new(); "
-        f'for n in 0..2 {{ map.set("a", n, span(0, 1), n) }}; {slips}; map.latest_recorded == 1'
+        f'for n in 0..2 {{ map.set("a", n, span(0, 1), n) }}; {slips}; '
+        'map.latest_recorded == map.writes("a").last()?.recorded'
     )
     return evaluate(fill, queries)
 
 
-def measure(key, period, size, queries=(*QUERIES, *WALKS, ONE_KEY, CLOSING)):
+def measure(key, period, size, queries):
     """Returns the work and the memory of filling a map, and then the work of each other call."""
     fill = (
         f"size = {size}; var map = BitemporalMap<Text, Int, Text, Int>.new(); "
@@ -176,11 +205,15 @@ def main():
     too_costly = 0
     for shape, (key, period, walk_limit, one_key_limit) in SHAPES.items():
         print(f"With {shape}:")
-        limits = {"the writes": N_LOG_N, "the memory": N_LOG_N, **QUERIES}
-        limits.update({walk: walk_limit for walk in WALKS})
-        limits[ONE_KEY] = one_key_limit
-        limits["closing"] = CONSTANT
-        costs = [measure(key, period, size) for size in (SMALL, LARGE)]
+        queries = {
+            **QUERIES,
+            **dict.fromkeys(WALKS, walk_limit),
+            **dict.fromkeys(NARROW_ONE_KEY, LOG_SQUARED),
+            **dict.fromkeys(NARROW_WHOLE_MAP, N_LOG_N if walk_limit == LINEAR else LOG_SQUARED),
+            ONE_KEY: one_key_limit,
+        }
+        limits = {"the writes": N_LOG_N, "the memory": N_LOG_N, **queries, "closing": CONSTANT}
+        costs = [measure(key, period, size, [*queries, CLOSING]) for size in (SMALL, LARGE)]
         too_costly += count_too_costly(limits, *costs)
 
     for shape, (slips, work_limit, memory_limit, queries) in TAKING_BACK.items():
