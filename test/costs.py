@@ -20,6 +20,9 @@ LINEAR = 1.25 * LARGE / SMALL
 N_LOG_N = LARGE / SMALL * LOG
 N_LOG_SQUARED = LARGE / SMALL * LOG_SQUARED
 
+# For a key that gets a fifth of the writes, log2 of its size goes from 6.7 to 12.7.
+LOG_SQUARED_OF_FIFTH = 1.25 * (12.7 / 6.7) ** 2
+
 DEFINITIONS = [
     "fn name(n: Int) -> Text { (500_000 + n).zero_pad(6) }",
     "fn span(start: Int, end: Int) -> Period<Text> { Period.between(name(start), name(end)) }",
@@ -205,11 +208,12 @@ def main():
     too_costly = 0
     for shape, (key, period, walk_limit, one_key_limit) in SHAPES.items():
         print(f"With {shape}:")
+        searches = LOG_SQUARED_OF_FIFTH if key == THREE_KEYS else LOG_SQUARED
         queries = {
             **QUERIES,
             **dict.fromkeys(WALKS, walk_limit),
-            **dict.fromkeys(NARROW_ONE_KEY, LOG_SQUARED),
-            **dict.fromkeys(NARROW_WHOLE_MAP, N_LOG_N if walk_limit == LINEAR else LOG_SQUARED),
+            **dict.fromkeys(NARROW_ONE_KEY, searches),
+            **dict.fromkeys(NARROW_WHOLE_MAP, N_LOG_N if walk_limit == LINEAR else searches),
             ONE_KEY: one_key_limit,
         }
         limits = {"the writes": N_LOG_N, "the memory": N_LOG_N, **queries, "closing": CONSTANT}
@@ -221,6 +225,15 @@ def main():
         limits = {"the work": work_limit, "the memory": memory_limit, **queries}
         costs = [measure_slips(slips, size, queries) for size in (SMALL, LARGE)]
         too_costly += count_too_costly(limits, *costs)
+
+    # Writes outside the period add the same searches, however many entries a report has.
+    latest = "not map.revisions(since: none, within: span(size - {}, size)).is_empty()".format
+    small, large = [
+        measure('"a"', "span(n, n + 1)", size, [latest(3), latest(SMALL)]) for size in (SMALL, LARGE)
+    ]
+    to_few, to_many = large[-2] - small[-2], large[-1] - small[-1]
+    print(f"Writes outside the period add {to_few} to a short report, and {to_many} to a long one.")
+    too_costly += not to_many <= 1.25 * to_few
 
     # A long key is kept a few times, and not again for each write.
     length = 10_000
