@@ -21,6 +21,7 @@
 15. **Once a write has been taken back, every query answers as if it had never been made.** It's the key's last write that goes, and it's handed back whole, without copying its value. Every other write is kept, in its order, and `latest_recorded` and `latest_closed` stay as they were.
 16. **Taking back goes through no other key's writes,** and leaves nothing behind that a later query has to go through.
 17. **The pay runs that are paid list each change once,** in README.md and in the demo, however often one is tried and whatever else closes the map. A run lists what changed from the last run that was paid to its own moment, so it lists the same each time it's tried, until it or another is paid.
+18. **A report within a short period is quick, however many writes the key has outside it.** Those add only searches, and a report of the whole map may also search each key. No write takes more storage for this.
 
 ## Other rules
 - Only a period's end can be open. "Since always" takes the earliest time that the user's type has.

@@ -164,9 +164,11 @@ After finding its key, a lookup takes O(log² n) for a key with n writes, howeve
 
 A report takes O(log² n) for each write between its two moments, and for each old stretch that those replace. Other writes and keys add only the searches that find those writes and their keys, and `revisions_of` goes through no other key's writes. For this, a key's first write at each moment also keeps a number and a second copy of that moment, which is 16 bytes with Int moments, and each key is kept twice.
 
+With a period as `within`, only the writes that overlap it count, and the old stretches inside it. So a report from none is also the quick way to read part of a long timeline. Together, a key's writes outside the period add only searches, which take O(log² n) if `since` is none, and at most O(log³ n) otherwise. `revisions` makes those searches for each key that was written between its moments, and may search every key to find them.
+
 `take_back` finds its key, and goes through no other key's writes. It takes O(1), apart from freeing what its write added to the key's index. Later queries spend nothing on that write, or on a key that has none left. The write that takes its place adds to the index again, so the amortized cost above doesn't cover doing that over and over. It's most when the write's number is a large power of 8: each slip at a key's 4,096th write cost 0.1 ms, and at its 262,144th, 6 ms.
 
-test/large.stet times a million writes. On one machine, a write took 0.2 to 0.5 µs. A random lookup took 0.9 µs with the writes spread over 10,000 keys, and 4 to 11 µs with all of them on one key. A report of one revision took 1 to 3 µs, among a million readings or a million keys, and one with a million entries took 0.2 to 3 s. Taking back a write took under 0.4 µs, or 2 to 3 µs when it removed one of a million keys. Memory peaked at 430 MB.
+test/large.stet times a million writes. On one machine, a write took 0.2 to 0.5 µs. A random lookup took 0.9 µs with the writes spread over 10,000 keys, and 4 to 11 µs with all of them on one key. A report of one revision took 1 to 3 µs, among a million readings or a million keys, and one with a million entries took 0.2 to 3 s. Taking back a write took under 0.4 µs, or 2 to 3 µs when it removed one of a million keys. Memory peaked at 430 MB. In test/narrow.stet, a report of one hour, among two years of readings by the minute, took under 5 µs.
 
 ## What's proved
 - `get` returns the value of the last known write that covers the time.
@@ -195,7 +197,7 @@ These laws are proved too, in proved.stet. The first four cover every query, inc
 
 ## What's only tested
 - **Other types.** Every query is compared with a plain list of writes, after single writes, batches, closings and taking back. That's done with numbers, with text, dates and moments, and with tuples and lists.
-- **How the costs grow.** No call's running time is proved. The proof about `get` counts its searches and none of its other work, so a `get` that scanned every write could still pass it. test/costs.py counts all the work of closing, of taking back and of every kind of write and query, and the memory that writes take, at two sizes with Text keys and times. It fails if one grows faster than Costs says, if a lookup, a small report or `take_back` goes through other keys, or if what was taken back slows a later report, `snapshot` or `keys`. test/large.stet also checks that 10,000 small reports on a million writes take under 10 seconds.
+- **How the costs grow.** No call's running time is proved. The proof about `get` counts its searches and none of its other work, so a `get` that scanned every write could still pass it. test/costs.py counts all the work of closing, of taking back and of every kind of write and query, and the memory that writes take, at two sizes with Text keys and times. It fails if one grows faster than Costs says, if a lookup, a small report or `take_back` goes through other keys, if writes outside a report's period add more than searches, or if what was taken back slows a later report, `snapshot` or `keys`. test/large.stet also checks that 10,000 small reports on a million writes take under 10 seconds, and test/narrow.stet that 1,000 reports within short periods take under one.
 - **The pay runs, here and in the demo.** Among generated writes, closings and failed tries, what's paid adds up to what's due, and every try of a run lists the same.
 - **How a period or a failure prints.**
 

@@ -418,13 +418,7 @@ pub fn BitemporalMap.revisions(
   }
 
   refuse_if_backward(since, known_at)
-  keys = @journal.keys_written(since, known_at)
-  prove every key: K {
-    every time: Time {
-      if report.has_changed(@writes_to(key), time, since, known_at) { keys.has(key) }
-    }
-  }
-
+  keys = @keys_to_report(since, known_at, within)
   var entries = List<Revision<K, Value, Time, Known>>()
   for at, key in keys {
     invariant report.are_in_order(entries)
@@ -441,6 +435,53 @@ pub fn BitemporalMap.revisions(
   }
 
   entries
+}
+
+// Returns, in order, the keys that were written between a report's moments. The journal knows
+// nothing of periods, so most of its lines may be for writes outside `within`. If there are more
+// lines than keys, each key is searched instead.
+fn BitemporalMap.keys_to_report(
+  self,
+  since: Known?,
+  known_at: Known?,
+  within: Period<Time>?,
+) -> List<read K> {
+  from self
+  proved require not is_backward(since, known_at)
+
+  claim every later in 0..result.size {
+    every earlier in 0..later { result[earlier] < result[later] }
+  }
+
+  claim every key: K {
+    every time: Time {
+      if report.has_changed(@writes_to(key), time, since, known_at) { result.has(key) }
+    }
+  }
+
+  most_lines: Size? = if within is none { none } else { @histories.size }
+  if @journal.keys_written(since, known_at, most_lines) is some(written) { return written }
+
+  var keys = List<read K>()
+  for entry in @histories.iter() {
+    invariant every later in 0..keys.size {
+      every earlier in 0..later { keys[earlier] < keys[later] }
+    }
+
+    invariant every left in _rest.entries() {
+      every key in keys { key < left.key }
+    }
+
+    invariant every key: K {
+      if @histories.get(key) is some(found) and found.is_written_since(since, known_at) {
+        keys.has(key) or _rest.entries().any(left => left.key == key)
+      }
+    }
+
+    if entry.value.is_written_since(since, known_at) { keys.push(entry.key) }
+  }
+
+  keys
 }
 
 // Returns one key's part of `revisions`.

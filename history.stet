@@ -9,7 +9,7 @@
 
 part proofs/history
 
-import ./period as periods { Period, is_between }
+import ./period as periods { Period, is_asked, is_between }
 import ./steps { Reign, Step }
 
 // A larger number saves memory, and gives each search more runs to try.
@@ -123,17 +123,20 @@ fn summary_ending<Time: Key + Ordered + Copy + Owned>(
 // Returns the steps of the writes in `first..end`. The shortest runs come first, so the long ones
 // are copied only a few times. A run that begins before `first` is taken in its shorter runs. It
 // isn't a method, since `add` calls it while a summary is missing.
+//
+// Given a period, it copies only that part of each summary, so its steps are right only there.
 fn flatten<Value: Owned, Time: Key + Ordered + Copy + Owned, Known: Key + Ordered + Copy + Owned>(
   writes: [Write<Value, Time, Known>],
   summaries: [Summary<Time>],
   first: Size,
   end: Size,
+  within: Period<Time>? = none,
 ) -> List<Step<Time>> {
   require first <= end <= writes.size
   proved require are_summaries_of(summaries, writes)
 
   claim terminates
-  claim steps.is_ordered(result) and sums_up(result, writes, first, end)
+  claim steps.is_ordered(result) and sums_up(result, writes, first, end, within)
   claim steps.has_no_repeats(result)
 
   var left: Int = end, flat = List<Step<Time>>()
@@ -144,14 +147,14 @@ fn flatten<Value: Owned, Time: Key + Ordered + Copy + Owned, Known: Key + Ordere
     // `flat` is always the steps of the writes that have been passed so far.
     invariant steps.is_ordered(flat)
       and steps.has_no_repeats(flat)
-      and sums_up(flat, writes, left, end)
+      and sums_up(flat, writes, left, end, within)
 
     if summary_ending(summaries, left) is some(summary) and summary.length <= left - first {
-      flat = steps.overlay(summary.steps, flat)
+      steps.lay_under(edit flat, summary.steps, within)
       left -= summary.length
     } else {
       left -= 1
-      flat = steps.overlay(steps.of_period(writes[left].period, left), flat)
+      steps.lay_under(edit flat, steps.of_period(writes[left].period, left), within)
     }
   }
 
@@ -174,18 +177,35 @@ pub fn History.known(self, known_at: Known?) -> [Write<Value, Time, Known>] {
   @writes[..@count_known(known_at)]
 }
 
+// Whether any write was recorded after `since`, and known at `known_at`. Here a `since` of none
+// comes before every write.
+pub fn History.is_written_since(self, since: Known?, known_at: Known?) -> Bool {
+  claim result == any write in @writes {
+    write.is_known(known_at) and (since is none or not write.is_known(since))
+  }
+
+  (if since is none { 0 } else { @count_known(since) }) < @count_known(known_at)
+}
+
 // Returns the steps of the writes that were recorded after `since`, and known at `known_at`. Here a
-// `since` of none comes before every write.
-pub fn History.steps_since(self, since: Known?, known_at: Known?) -> List<Step<Time>> {
+// `since` of none comes before every write. The steps are right only at the times in `within`.
+pub fn History.steps_since(
+  self,
+  since: Known?,
+  known_at: Known?,
+  within: Period<Time>?,
+) -> List<Step<Time>> {
   proved require not is_backward(since, known_at)
 
   claim steps.is_ordered(result) and steps.has_no_repeats(result)
   claim every time: Time {
-    steps.winner_of(result, time) == new_source(@writes, time, since, known_at)
+    if is_asked(time, within) {
+      steps.winner_of(result, time) == new_source(@writes, time, since, known_at)
+    }
   }
 
   first = if since is none { 0 } else { @count_known(since) }
-  flatten(@writes, @summaries, first, @count_known(known_at))
+  flatten(@writes, @summaries, first, @count_known(known_at), within)
 }
 
 // Returns the position of the last write that covers `at`, among the first `count`.

@@ -104,27 +104,36 @@ pub fn Journal.release(edit self, key_number: Size) {
 }
 
 // Returns, in order, the keys with a write that was recorded after `since` and by `known_at`. None
-// leaves that end open.
-pub fn Journal.keys_written(self, since: Known?, known_at: Known?) -> List<read K> {
+// leaves that end open. It returns none if it would have to go through more than `most_lines`.
+pub fn Journal.keys_written(
+  self,
+  since: Known?,
+  known_at: Known?,
+  most_lines: Size?,
+) -> List<read K>? {
   from self
   proved require not is_backward(since, known_at)
 
-  claim every later in 0..result.size {
-    every earlier in 0..later { result[earlier] < result[later] }
+  claim if result is some(keys) {
+    every later in 0..keys.size {
+      every earlier in 0..later { keys[earlier] < keys[later] }
+    }
   }
 
   claim every number in 0..@keys.size {
     every moment: Known {
-      if @has(number, moment)
+      if result is some(keys)
+          and @has(number, moment)
           and (since is not some(first) or first < moment)
           and (known_at is not some(second) or moment <= second) {
-        result.has(@keys[number])
+        keys.has(@keys[number])
       }
     }
   }
 
   first = @lines.partition_point(line => since is some(moment) and line.recorded <= moment)
   end = @lines.partition_point(line => known_at is not some(moment) or line.recorded <= moment)
+  if most_lines is some(most) and end - first > most { return none }
   var keys = List<read K>()
   for line in @lines[first..end] { keys.push(@keys[line.key_number]) }
   keys.sort()

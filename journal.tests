@@ -8,12 +8,17 @@ fn three_keys() -> Journal<Text, Int> {
   journal
 }
 
+fn listed(journal: Journal<Text, Int>, since: Int?, known_at: Int) -> Text {
+  keys = journal.keys_written(since, known_at, most_lines: none) else panic("there's no limit")
+  "{keys}"
+}
+
 test "the latest moment's lines can be removed in any order" {
   var journal = three_keys(), left: List<Size> = [0, 1, 2]
   while not left.is_empty() {
     journal.remove(left.remove(each(0..left.size)))
-    expect "{journal.keys_written(1, 2)}" == "{left.map(number => journal.keys[number])}"
-    expect "{journal.keys_written(none, 1)}" == `["a"]` and journal.lines.size == 1 + left.size
+    expect listed(journal, 1, 2) == "{left.map(number => journal.keys[number])}"
+    expect listed(journal, none, 1) == `["a"]` and journal.lines.size == 1 + left.size
   }
 }
 
@@ -23,6 +28,11 @@ test "a new key takes over the number of one that has left" {
   journal.release(1)
   for key in ["d", "e"] { journal.add(key, journal.next_number(), recorded: 3) }
   expect journal.keys == ["a", "d", "c", "e"]
-  expect "{journal.keys_written(1, 2)}" == `["a", "c"]`
-  expect "{journal.keys_written(2, 3)}" == `["d", "e"]`
+  expect listed(journal, 1, 2) == `["a", "c"]`
+  expect listed(journal, 2, 3) == `["d", "e"]`
+}
+
+test "only the lines between the two moments count toward the limit" {
+  expect three_keys().keys_written(1, 2, most_lines: 3) is not none
+  expect three_keys().keys_written(none, 2, most_lines: 3) is none
 }

@@ -69,3 +69,11 @@ pub spec fn is_between<Time: Key + Ordered + Copy + Owned>(
 ) -> Bool {
   start <= time and (end is not some(bound) or time < bound)
 }
+
+// Whether `time` is in the period that a report asks about. None asks about all time.
+pub spec fn is_asked<Time: Key + Ordered + Copy + Owned>(
+  time: Time,
+  within: Period<Time>?,
+) -> Bool {
+  within is not some(period) or period.covers(time)
+}

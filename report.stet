@@ -3,7 +3,7 @@
 part proofs/report
 
 import ./history { History, Write, is_backward, new_source, old_source, source }
-import ./period as periods { Period, is_between }
+import ./period as periods { Period, is_asked, is_between }
 import ./steps { Reign }
 
 // What one moment knew of a stretch of time. After a withdrawal, it has that write's `recorded` and
@@ -41,7 +41,7 @@ pub fn compare<K: Key + Ordered + Copy + Owned, Value: Owned, Time: Key + Ordere
 
   claim has_every_change(result, key, history.writes, since, known_at, within)
 
-  news = history.steps_since(since, known_at)
+  news = history.steps_since(since, known_at, within)
   limit = within?.end
   var revisions = List<Revision<K, Value, Time, Known>>()
   var next: Time? = within?.start else news.first()?.start
@@ -108,13 +108,6 @@ fn side_of<Value: Owned, Time: Key + Ordered + Copy + Owned, Known: Key + Ordere
 }
 
 // The claims are written in terms of these definitions, which are never compiled.
-
-pub spec fn is_asked<Time: Key + Ordered + Copy + Owned>(
-  time: Time,
-  within: Period<Time>?,
-) -> Bool {
-  within is not some(period) or period.covers(time)
-}
 
 // The positions of the writes that scans take at a report's two moments.
 pub spec fn sources<Value: Owned, Time: Key + Ordered + Copy + Owned, Known: Key + Ordered + Copy + Owned>(

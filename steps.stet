@@ -1,6 +1,6 @@
 // Flattens overlapping writes into a list of steps, which says who wins at each time.
 
-import ./period { Period, is_between }
+import ./period { Period, is_asked, is_between }
 
 // From `start` until the next step, the winner is the write at this position in its key's history.
 // It's none where no write applies, which is also so before the first step.
@@ -68,9 +68,62 @@ pub fn reign_in_period<Time: Key + Ordered + Copy + Owned>(
   Reign { winner: none, end: if at < period.start { period.start } else { none } }
 }
 
+// Lays the part of `older` that's in `within` under `newer`, which is then right only there. If
+// that part has no winner, this costs only the searches that find it.
+pub fn lay_under<Time: Key + Ordered + Copy + Owned>(
+  edit newer: List<Step<Time>>,
+  older: [Step<Time>],
+  within: Period<Time>?,
+) {
+  proved require is_ordered(older), is_ordered(newer), has_no_repeats(newer)
+
+  claim is_ordered(newer) and has_no_repeats(newer)
+  claim every time: Time {
+    if is_asked(time, within) {
+      winner_of(newer, time) == (winner_of(old newer, time) else winner_of(older, time))
+    }
+  }
+
+  shown = during(older, within)
+  if shown.all(step => step.winner is none) { return }
+
+  // Each call can leave a step before the period, and those mustn't pile up.
+  newer = overlay(shown, during(newer, within))
+}
+
+// Returns just the steps that hold at some time in `within`, or all of them if that's none. They
+// may name the wrong winner at other times.
+fn during<Time: Key + Ordered + Copy + Owned>(
+  steps: [Step<Time>],
+  within: Period<Time>?,
+) -> [Step<Time>] {
+  from steps
+  proved require is_ordered(steps)
+
+  claim is_ordered(result)
+  claim every time: Time {
+    if is_asked(time, within) { winner_of(result, time) == winner_of(steps, time) }
+  }
+
+  period = within else return steps
+  end = steps.partition_point(step => period.end is not some(bound) or step.start < bound)
+  begun = steps[..end].partition_point(step => step.start <= period.start)
+
+  // The last step that has begun is the one that holds as the period starts.
+  first = max(begun - 1, 0)
+  prove every time: Time {
+    if period.covers(time) { winner_of(steps[first..end], time) == winner_of(steps, time) }
+  } by {
+    later_steps_are_ignored(steps, end, time)
+    earlier_steps_are_ignored(steps[..end], first, time)
+  }
+
+  steps[first..end]
+}
+
 // Lays `newer` over `older`, which shows through only where `newer` has no winner. Neighboring
 // steps of the result have different winners.
-pub fn overlay<Time: Key + Ordered + Copy + Owned>(
+fn overlay<Time: Key + Ordered + Copy + Owned>(
   older: [Step<Time>],
   newer: [Step<Time>],
 ) -> List<Step<Time>> {
@@ -154,6 +207,20 @@ proof fn later_steps_are_ignored<Time: Key + Ordered + Copy + Owned>(
   claim winner_of(steps, at) == winner_of(steps[..begun], at)
 
   if begun < steps.size { later_steps_are_ignored(steps[..steps.size - 1], begun, at) }
+}
+
+proof fn earlier_steps_are_ignored<Time: Key + Ordered + Copy + Owned>(
+  steps: [Step<Time>],
+  first: Int,
+  at: Time,
+) {
+  require first == 0 or (0 < first < steps.size and steps[first].start <= at)
+
+  claim winner_of(steps[first..], at) == winner_of(steps, at)
+
+  if 0 < first < steps.size - 1 {
+    earlier_steps_are_ignored(steps[..steps.size - 1], first, at)
+  }
 }
 
 pub proof fn step_holds_until_next<Time: Key + Ordered + Copy + Owned>(

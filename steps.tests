@@ -13,3 +13,11 @@ expect pairs(overlay(span(3, 5, 0), span(3, 5, 1))) == [(3, 1), (5, -1)]
 expect pairs(overlay(span(0, 3, 0), span(3, 5, 1))) == [(0, 0), (3, 1), (5, -1)]
 expect pairs(overlay(span(4, 5, 0), span(0, 3, 1))) == [(0, 1), (3, -1), (4, 0), (5, -1)]
 expect pairs(overlay(of_period(Period.starting(0), 0), span(3, 5, 1))) == [(0, 0), (3, 1), (5, 0)]
+
+test "the steps during a period are the one that holds as it starts, and those that start in it" {
+  steps = overlay(span(0, 9, 0), span(3, 5, 1))
+  expect pairs(during(steps, Period.between(each(3, 4), 9))) == [(3, 1), (5, 0)]
+  expect pairs(during(steps, Period.between(-2, 1))) == [(0, 0)]
+  expect pairs(during(steps, Period.starting(each(9, 10)))) == [(9, -1)]
+  expect during(steps, Period.between(-2, 0)).is_empty() and during(steps, none) == steps
+}

@@ -18,15 +18,19 @@ spec fn is_winner<Value: Owned, Time: Key + Ordered + Copy + Owned, Known: Key +
   }
 }
 
-// Whether `flat` names the right winner at every time, among the writes in `first..end`.
+// Whether `flat` names the right winner at every time in `within`, among the writes in
+// `first..end`.
 spec fn sums_up<Value: Owned, Time: Key + Ordered + Copy + Owned, Known: Key + Ordered + Copy + Owned>(
   flat: [Step<Time>],
   writes: [Write<Value, Time, Known>],
   first: Int,
   end: Int,
+  within: Period<Time>?,
 ) -> Bool {
   every time: Time {
-    is_winner(steps.winner_of(flat, time), writes, first, end, time)
+    if is_asked(time, within) {
+      is_winner(steps.winner_of(flat, time), writes, first, end, time)
+    }
   }
 }
 
@@ -90,6 +94,7 @@ spec fn are_summaries_of<Value: Owned, Time: Key + Ordered + Copy + Owned, Known
         writes,
         (number + 1) * fan_out - summary.length,
         (number + 1) * fan_out,
+        within: none,
       )
   }
 }
