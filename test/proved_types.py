@@ -1,13 +1,39 @@
 #!/usr/bin/env python3
-"""Checks that `get` is proved with text keys and dates, as well as with whole numbers.
+"""Checks that every call of the package is proved with text keys and dates.
 
 Stet proves a generic function for the types that it's called with. So a call that the demo stops
 making is proved only for Int, and `stet prove` still passes.
 """
 
 import json
+import re
 import subprocess
 import sys
+from pathlib import Path
+
+TYPES = {"K": "Text", "Value": "Int", "Time": "Date", "Known": "Date"}
+PUBLIC_FN = "(?:pub|export) (?:inline )?fn"
+
+
+def public_calls():
+    """Returns each call that an importer can make, with the instance of it that has to be proved.
+
+    They're read from the source, so that a new call is checked too.
+    """
+    public = Path("bitemporal.stet").read_text()
+    modules = "\n".join(path.read_text() for path in sorted(Path().glob("*.stet")))
+    calls = re.findall(rf"^{PUBLIC_FN} (\w+)<(.*?)>", public, re.M)
+    for owner, parameters in re.findall(r"^pub (?:type|data) (\w+)<(.*?)>", public, re.M):
+        methods = re.findall(rf"^{PUBLIC_FN} ({owner}\.\w+)", modules, re.M)
+        calls += [(name, parameters) for name in methods]
+
+    if not calls:
+        sys.exit("No public calls were found.")
+
+    return {
+        name: f"{name}<{', '.join(TYPES[part.split(':')[0]] for part in parameters.split(', '))}>"
+        for name, parameters in calls
+    }
 
 
 def verdicts_by_function():
@@ -29,7 +55,7 @@ def verdicts_by_function():
 
 
 def main():
-    calls = {"BitemporalMap.get": "BitemporalMap.get<Text, Int, Date, Date>"}
+    calls = public_calls()
     verdicts = verdicts_by_function()
     lost = [
         instance
