@@ -193,7 +193,7 @@ These laws are proved too, in proved.stet. The first four cover every query, inc
 - A `set` or a `withdraw` that was accepted can always be taken back at once, and another write is then accepted at the same moment.
 - A write or a batch changes no answer of `get` outside its own keys and periods.
 
-**Where the proofs stop.** Both lists are proved with Int for all four types. The first is also proved with Text keys, Int values and Date times, except for what it says of `get` itself, which the demo doesn't call. To prove a rule for your own types, write a claim that relies on it, and Stet will prove both. The proofs assume the claims of Stet's own libraries, and don't cover running out of memory.
+**Where the proofs stop.** Both lists are proved with Int for all four types. The first is also proved with Text keys, Int values and Date times, since the demo makes every call. test/proved_types.py fails if any call loses its proof for those types. To prove a rule for your own types, write a claim that relies on it, and Stet will prove both. The proofs assume the claims of Stet's own libraries, and don't cover running out of memory.
 
 ## What's only tested
 - **Other types.** Every query is compared with a plain list of writes, after single writes, batches, closings and taking back. That's done with numbers, with text, dates and moments, and with tuples and lists.

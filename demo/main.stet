@@ -1,6 +1,6 @@
 // A payroll office pays Ann for March, learns in April of a raise that was due since February, and
 // works out what she's owed. It makes every call of the package, so that `stet prove` proves all of
-// the package's claims for text and dates too.
+// the package's claims for text and dates too. test/proved_types.py fails if one is left out.
 
 import bitemporal { BitemporalMap, Change, Period }
 import time { Date }
@@ -45,6 +45,8 @@ fn print_news(salaries: Salaries, since: Date) {
 }
 
 fn print_audit_trail(salaries: Salaries, at: Date) {
+  answer = salaries.get("Ann", at).map(salary => "{salary}") else "no salary"
+  Console.print("Ann has {answer} on {at}.")
   Console.print("The corrections behind {at}:")
   for write in salaries.corrections("Ann", at) {
     action = if write.value is some(salary) { "set to {salary}" } else { "withdrawn" }

@@ -28,6 +28,7 @@ test "the demo finds Ann's back pay, refuses to rewrite the past, and repeats a 
     "  5500 from 2026-08-01 on",
     "What has changed for Ann since 2026-04-25:",
     "  5500 to 0 from 2026-07-01 until 2026-08-01",
+    "Ann has no salary on 2026-07-25.",
     "The corrections behind 2026-07-25:",
     "  on 2026-01-02, set to 5000 from 2026-01-01 on",
     "  on 2026-04-10, set to 5500 from 2026-02-01 on",
