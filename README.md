@@ -76,6 +76,19 @@ took back 52000 from 2 on
 - A key with no writes left is no longer in `keys`, and can be written again.
 - `latest_recorded` and `latest_closed` stay as they were.
 
+**The last write may be someone else's.** The map doesn't know who wrote what. If a second clerk sets Ann to 6000 from 9 on, also at 40, before the slip is taken back, then `take_back("Ann")` removes the 6000 and leaves the 52000. So look first. The write that would go is the last of `writes(key)`, and asking changes nothing.
+
+```stet
+if salaries.writes("Ann").last() is some(last) {
+  Console.print("{last.value else 0} {last.period}, recorded at {last.recorded}")
+}
+```
+```text
+6000 from 9 on, recorded at 40
+```
+
+If that isn't your slip, mend yours with a new write. If it is, let nobody else change that key between looking and taking it back.
+
 **Only a write that's recorded at `latest_recorded` can be taken back, and only until that moment is closed.** What an earlier or a closed moment knew is final, so once any key has had a write at a later moment, mend a slip with a new write. A call that takes nothing back changes nothing, and fails with a `CantTakeBack`:
 
 | Case | How it prints |

@@ -56,6 +56,18 @@ test "a slip is taken back, and entered again" {
   expect report_from(salaries, 30) == ["Ann, from 2 until 6, 5000 (10) to 5200 (40)"]
 }
 
+test "the last of a key's writes is the one that would go, even if another clerk made it" {
+  var salaries = each(Salaries.new(), office())
+  salaries.set("Ann", 52000, Period.starting(2), recorded: 40)
+  salaries.set("Ann", 6000, Period.starting(9), recorded: 40)
+  before = report_from(salaries, none)
+  expect salaries.writes("Ann").last() is some(last) and write_text(last) == "6000, from 9 on (40)"
+  expect report_from(salaries, none) == before
+
+  expect write_text(salaries.take_back("Ann")) == "6000, from 9 on (40)"
+  expect salaries.get("Ann", at: 9) == 52000
+}
+
 test "a withdrawal is taken back from under another key's write" {
   var salaries = office()
   salaries.withdraw("Bob", Period.starting(3), recorded: 40)
