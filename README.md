@@ -179,7 +179,15 @@ A report takes O(log² n) for each write between its two moments, and for each o
 
 With a period as `within`, only the writes that overlap it count, and the old stretches inside it. So a report from none is also the quick way to read part of a long timeline. Together, a key's writes outside the period add only searches, which take O(log² n) if `since` is none, and at most O(log³ n) otherwise. `revisions` makes those searches for each key that was written between its moments, and may search every key to find them.
 
-`take_back` finds its key, and goes through no other key's writes. It takes O(1), apart from freeing what its write added to the key's index. Later queries spend nothing on that write, or on a key that has none left. The write that takes its place adds to the index again, so the amortized cost above doesn't cover doing that over and over. It's most when the write's number is a large power of 8: each slip at a key's 4,096th write cost 0.1 ms, and at its 262,144th, 6 ms.
+`take_back` finds its key, and goes through no other key's writes. It takes O(1), apart from freeing what its write added to the key's index. Later queries spend nothing on that write, or on a key that has none left. The write that takes its place adds to the index again, so the amortized cost above doesn't cover doing that over and over.
+
+**What a slip can cost grows with the key's writes, and depends on how their periods lie.** It's most when the write's number is a power of 8, since that write merges the index of all the key's writes, which takes up to O(n). On one machine, each such slip cost:
+
+| The slip is the key's | Every write has the same period | Readings in order | Scattered readings |
+|-|-|-|-|
+| 4,096th write | 0.003 ms | 0.1 ms | 0.2 ms |
+| 262,144th | 0.04 ms | 5 ms | 10 ms |
+| 2,097,152nd | 0.2 ms | 60 ms | 70 ms |
 
 test/large.stet times a million writes. On one machine, a write took 0.2 to 0.5 µs. A random lookup took 0.9 µs with the writes spread over 10,000 keys, and 4 to 11 µs with all of them on one key. A report of one revision took 1 to 3 µs, among a million readings or a million keys, and one with a million entries took 0.2 to 3 s. Taking back a write took under 0.4 µs, or 2 to 3 µs when it removed one of a million keys. Memory peaked at 430 MB. In test/narrow.stet, a report of one hour, among two years of readings by the minute, took under 5 µs.
 
