@@ -1,7 +1,7 @@
 # Notes
 
 ## Open questions
-- **May a write be taken back once its moment is closed, or a later one has been recorded?** The ticket names no such limit, and says that a second call takes back the write before. But that would change what a past moment knew, against SPEC.md and rules 1, 2 and 11, so here the call is refused (rule 14). A second call works only if that write has the latest recording moment too, as in all the ticket's cases. So a slip can't be taken back after anyone has written to any key at a later moment, and needs an ordinary correction. The alternative is to let only a closing protect the past, and then a report on a moment that isn't closed could always change.
+None.
 
 ## Rules that must always hold
 1. **The past is never rewritten.** No write changes what a moment before its recording is reported as knowing, by any query. Once a later moment has been recorded, no call does.
@@ -17,7 +17,7 @@
 11. **A report whose second moment is closed, or is before `latest_recorded`, never changes.** It's a query, so rules 1, 2 and 4 cover it.
 12. **A report is refused exactly when its first moment is after its second,** whatever the map holds.
 13. **A small correction is reported quickly, however large the map.** A report's time follows the writes between its moments, and the old stretches that they replace. Other writes and keys add only searches, and a report for one key goes through no other key's writes. For this, a write takes only a small fixed amount more time and storage.
-14. **Taking back is refused exactly when the key has no write, or a new write at its last one's moment would be late.** It then changes nothing.
+14. **Taking back is refused exactly when the key has no write, or a new write at its last one's moment would be late.** It then changes nothing. So a write can't be taken back once its moment is closed or a later one has been recorded, since the past is never rewritten.
 15. **Once a write has been taken back, every query answers as if it had never been made.** It's the key's last write that goes, and it's handed back whole, without copying its value. Every other write is kept, in its order, and `latest_recorded` and `latest_closed` stay as they were.
 16. **Taking back goes through no other key's writes,** and leaves nothing behind that a later query has to go through.
 17. **The pay runs that are paid list each change once,** in README.md and in the demo, however often one is tried and whatever else closes the map. A run lists what changed from the last run that was paid to its own moment, so it lists the same each time it's tried, until it or another is paid.
