@@ -421,8 +421,11 @@ pub fn BitemporalMap.revisions(
   keys = @keys_to_report(since, known_at, within)
   var entries = List<Revision<K, Value, Time, Known>>()
   for at, key in keys {
+    // The entries so far are in order, and come before this key's.
     invariant report.are_in_order(entries)
     invariant every entry in entries { at == keys.size or entry.key < keys[at] }
+
+    // They're right, and have every change to the keys that are done.
     invariant every entry in entries {
       report.is_revision(entry, @writes_to(entry.key), since, known_at, within)
     }
@@ -464,10 +467,6 @@ fn BitemporalMap.keys_to_report(
 
   var keys = List<read K>()
   for entry in @histories.iter() {
-    invariant every later in 0..keys.size {
-      every earlier in 0..later { keys[earlier] < keys[later] }
-    }
-
     invariant every left in _rest.entries() {
       every key in keys { key < left.key }
     }

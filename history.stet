@@ -142,7 +142,6 @@ fn flatten<Value: Owned, Time: Key + Ordered + Copy + Owned, Known: Key + Ordere
   var left: Int = end, flat = List<Step<Time>>()
   while left > first {
     decreases left
-    invariant first <= left <= end
 
     // `flat` is always the steps of the writes that have been passed so far.
     invariant steps.is_ordered(flat)

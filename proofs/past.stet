@@ -220,8 +220,6 @@ proof fn entry_is_in_both(
 
   claim others.has(entry)
 
-  prove entry.period.covers(entry.period.start)
-
   if others.first_where(found => found.key == entry.key and found.period.covers(entry.period.start))
       is some(other) {
     prove any first in entries {
