@@ -1,6 +1,6 @@
 // Worked cases, which use the package as its users do.
 
-import bitemporal { BitemporalMap, Change, LateWrite, Period }
+import bitemporal { BitemporalMap, Change, LateWrite, Period, Write }
 
 type Salaries = BitemporalMap<Text, Int, Int, Int>
 
@@ -28,6 +28,20 @@ test "a withdrawal hides older values over just its own period" {
   salaries.withdraw("ann", Period.between(2, 4), recorded: 30)
   expect [1, 2, 3, 4].map(at => salaries.get("ann", at) else -1) == [5000, -1, -1, 5500]
   expect salaries.get("ann", at: 3, known_at: 29) == 5500
+}
+
+test "a withdrawal is kept as a write, even for a key that was never set" {
+  var salaries = Salaries.new()
+  salaries.withdraw("Dee", Period.between(2, 5), recorded: 10)
+  expect salaries.keys() == ["Dee"] and salaries.keys(known_at: 9).is_empty()
+
+  withdrawal = Write<Int, Int, Int> { value: none, period: Period.between(2, 5), recorded: 10 }
+  expect salaries.writes("Dee") == [withdrawal]
+  expect salaries.corrections("Dee", at: 3) is [only] and only == withdrawal
+  expect salaries.corrections("Dee", at: 5).is_empty() and salaries.timeline("Dee").is_empty()
+  expect salaries.snapshot(at: 3).is_empty() and salaries.revisions(since: none).is_empty()
+  expect salaries.set("Ann", 5000, Period.starting(1), recorded: 9) fails LateWrite(late)
+    and "{late}" == "a write recorded at 9 can't follow one recorded at 10"
 }
 
 fn story(salaries: Salaries, known_at: Int?) -> List<Text> {

@@ -91,6 +91,19 @@ test "a run that was never paid can't be paid after a later one has listed its c
   expect office.last_paid == 35
 }
 
+test "a backdated cut and unpaid leave are owed as negative amounts" {
+  var office = Office { salaries: BitemporalMap.new() }
+  office.salaries.set("Ann", 5000, Period.starting(1), recorded: 10)
+  _ = office.run(15, is_paid: true)
+  office.salaries.set("Ann", 4800, Period.starting(2), recorded: 20)
+  office.salaries.withdraw("Ann", Period.between(3, 4), recorded: 20)
+  expect office.run(25, is_paid: true) == [
+    "Ann is owed -200 a month from 2 until 3",
+    "Ann is owed -5000 a month from 3 until 4",
+    "Ann is owed -200 a month from 4 until 5",
+  ]
+}
+
 type Month = Int where 0 <= it <= 5
 type Gap = Int where 0 <= it <= 3
 data Entry { is_bob: Bool, salary: u8?, start: Month, length: Gap, delay: Gap }

@@ -158,6 +158,49 @@ test "a value that's written again is listed, and a stretch with no value on eit
   ]
 }
 
+test "one new write gets an entry for each old write that it covers, and for each gap" {
+  var salaries = Salaries.new()
+  salaries.set("Ann", 5000, Period.between(1, 3), recorded: 10)
+  salaries.set("Ann", 5000, Period.between(3, 5), recorded: 10)
+  salaries.withdraw("Ann", Period.between(6, 7), recorded: 10)
+  salaries.set("Ann", 5500, Period.starting(2), recorded: 20)
+  expected: List<Text> = [
+    "Ann, from 2 until 3, 5000 (10) to 5500 (20)",
+    "Ann, from 3 until 5, 5000 (10) to 5500 (20)",
+    "Ann, from 5 until 6, no value (no write) to 5500 (20)",
+    "Ann, from 6 until 7, no value (10) to 5500 (20)",
+    "Ann, from 7 on, no value (no write) to 5500 (20)",
+  ]
+
+  expect lines(salaries.revisions_of("Ann", since: 10, known_at: 20)) == expected
+  expect lines(salaries.revisions(since: 10, known_at: 20)) == expected
+}
+
+// The first report has more writes between its moments than the map has keys, and the second
+// doesn't, so they find their keys in different ways.
+test "a report within a period has just the keys that changed there, between its moments" {
+  var salaries = Salaries.new()
+  salaries.set("Bob", 4000, Period.starting(1), recorded: 10)
+  for n in 1..=4 {
+    salaries.set("Cy", n, Period.between(n, n + 1), recorded: 19 + n)
+  }
+
+  salaries.set("Dee", 100, Period.starting(4), recorded: 24)
+  salaries.set("Ann", 5000, Period.starting(3), recorded: 25)
+  salaries.set("Bob", 4100, Period.starting(1), recorded: 30)
+  within = Period.between(2, 4)
+  expect lines(salaries.revisions(since: 10, known_at: 25, within)) == [
+    "Ann, from 3 until 4, no value (no write) to 5000 (25)",
+    "Cy, from 2 until 3, no value (no write) to 2 (21)",
+    "Cy, from 3 until 4, no value (no write) to 3 (22)",
+  ]
+
+  expect lines(salaries.revisions(since: 21, known_at: 25, within)) == [
+    "Ann, from 3 until 4, no value (no write) to 5000 (25)",
+    "Cy, from 3 until 4, no value (no write) to 3 (22)",
+  ]
+}
+
 test "a report up to a closed moment stays the same, and the next one has what came after" {
   var salaries = office()
   salaries.close_through(45)

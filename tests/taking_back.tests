@@ -177,3 +177,38 @@ test "a map that's emptied keeps its latest moment" {
   expect salaries.keys().is_empty() and report_from(salaries, none).is_empty()
   expect salaries.latest_recorded == 10
 }
+
+test "an empty batch at a later moment doesn't stop a write from being taken back" {
+  var salaries = Salaries.new()
+  salaries.set("Ann", 5000, Period.starting(1), recorded: 10)
+  salaries.write_all([], recorded: 30)
+  expect salaries.set("Bob", 4000, Period.starting(1), recorded: 5) fails LateWrite(late)
+    and late == LateWrite { recorded: 5, latest: 10 }
+  expect write_text(salaries.take_back("Ann")) == "5000, from 1 on (10)"
+  expect salaries.keys().is_empty() and salaries.latest_recorded == 10
+  expect salaries.set("Bob", 4000, Period.starting(1), recorded: 10) succeeds
+}
+
+test "a map and its copy are closed, written and taken back from separately" {
+  var original = Salaries.new()
+  original.set("Ann", 5000, Period.starting(1), recorded: 10)
+  original.set("Ann", 5500, Period.starting(3), recorded: 20)
+  var draft = copy original
+  original.close_through(25)
+  expect write_text(draft.take_back("Ann")) == "5500, from 3 on (20)"
+  draft.set("Bob", 4000, Period.starting(1), recorded: 22)
+  expect "{original.snapshot(at: 4)}" == `[("Ann", 5500)]`
+  expect "{draft.snapshot(at: 4)}" == `[("Ann", 5000), ("Bob", 4000)]`
+  expect draft.latest_closed is none
+}
+
+test "a value of none is handed back as a value, and a withdrawal without one" {
+  var readings = BitemporalMap<Text, Int?, Int, Int>.new()
+  readings.set("roof", none, Period.starting(1), recorded: 10)
+  readings.withdraw("roof", Period.between(3, 5), recorded: 10)
+  timeline = readings.timeline("roof")
+  expect timeline.map(segment => segment.period) == [Period.between(1, 3), Period.starting(5)]
+  expect timeline.all(segment => segment.value is none)
+  expect readings.take_back("roof").value is none
+  expect readings.take_back("roof").value is some(reading) and reading is none
+}
