@@ -472,12 +472,13 @@ fn BitemporalMap.keys_to_report(
     }
 
     invariant every key: K {
-      if @histories.get(key) is some(found) and found.is_written_since(since, known_at) {
+      if @histories.get(key) is some(found)
+          and not report.span_of(found, since, known_at).is_empty() {
         keys.has(key) or _rest.entries().any(left => left.key == key)
       }
     }
 
-    if entry.value.is_written_since(since, known_at) { keys.push(entry.key) }
+    if not report.span_of(entry.value, since, known_at).is_empty() { keys.push(entry.key) }
   }
 
   keys

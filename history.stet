@@ -176,35 +176,14 @@ pub fn History.known(self, known_at: Known?) -> [Write<Value, Time, Known>] {
   @writes[..@count_known(known_at)]
 }
 
-// Whether any write was recorded after `since`, and known at `known_at`. Here a `since` of none
-// comes before every write.
-pub fn History.is_written_since(self, since: Known?, known_at: Known?) -> Bool {
-  claim result == any write in @writes {
-    write.is_known(known_at) and (since is none or not write.is_known(since))
-  }
-
-  (if since is none { 0 } else { @count_known(since) }) < @count_known(known_at)
-}
-
-// Returns the steps of the writes that were recorded after `since`, and known at `known_at`. Here a
-// `since` of none comes before every write. The steps are right only at the times in `within`.
-pub fn History.steps_since(
-  self,
-  since: Known?,
-  known_at: Known?,
-  within: Period<Time>?,
-) -> List<Step<Time>> {
-  proved require not is_backward(since, known_at)
+// Returns the steps of the writes in `first..end`. They're right only at the times in `within`.
+pub fn History.steps_of(self, first: Size, end: Size, within: Period<Time>?) -> List<Step<Time>> {
+  proved require first <= end <= @writes.size
 
   claim steps.is_ordered(result) and steps.has_no_repeats(result)
-  claim every time: Time {
-    if is_asked(time, within) {
-      steps.winner_of(result, time) == new_source(@writes, time, since, known_at)
-    }
-  }
+  claim sums_up(result, @writes, first, end, within)
 
-  first = if since is none { 0 } else { @count_known(since) }
-  flatten(@writes, @summaries, first, @count_known(known_at), within)
+  flatten(@writes, @summaries, first, end, within)
 }
 
 // Returns the position of the last write that covers `at`, among the first `count`.
@@ -248,17 +227,14 @@ pub fn History.get(self, at: Time, known_at: Known?) -> read Value? {
   try @writes[try @find_winner(@count_known(known_at), at)].value
 }
 
-// Returns the write that gives the answer at one time, and when it stops doing so. The search ends
-// at that write's run, so it never meets the older writes that are hidden under it.
-pub fn History.reign_at(self, at: Time, known_at: Known?) -> Reign<Time> {
-  claim terminates
-  claim source(@writes, at, known_at) == result.winner
-  claim if result.end is some(end) { at < end and source(@writes, end, known_at) != result.winner }
-  claim every time: Time {
-    if is_between(time, at, result.end) { source(@writes, time, known_at) == result.winner }
-  }
+// Returns which of the first `count` writes wins at one time, and when it stops doing so. The
+// search ends at that write's run, so it never meets the older writes that are hidden under it.
+pub fn History.reign_at(self, count: Size, at: Time) -> Reign<Time> {
+  require count <= @writes.size
 
-  count = @count_known(known_at)
+  claim terminates
+  claim is_reign(result, @writes, 0, count, at)
+
   var left: Int = count, reign = Reign<Time> { winner: none, end: none }
   while left > 0 and reign.winner is none {
     decreases left
@@ -275,12 +251,6 @@ pub fn History.reign_at(self, at: Time, known_at: Known?) -> Reign<Time> {
     prove is_reign(run, @writes, left - length, left, at)
     left -= length
     reign = Reign { winner: run.winner, end: periods.earlier_end(reign.end, run.end) }
-  }
-
-  prove is_reign(reign, @writes, 0, count, at)
-  prove every time: Time {
-    is_winner(reign.winner, @writes, 0, count, time)
-      == (source(@writes, time, known_at) == reign.winner)
   }
 
   reign

@@ -41,11 +41,11 @@ test "the last write is found at every boundary between runs" {
 
 test "a reign lasts until the next write starts or its own ends, in any run" {
   history = scattered(530)
-  expect history.reign_at(-5, none) == Reign { winner: none, end: 0 }
+  expect history.reign_at(530, at: -5) == Reign { winner: none, end: 0 }
   for n in 0..530 {
-    expect history.reign_at(2 * n, none) == Reign { winner: n, end: 2 * n + 1 }
-    expect history.reign_at(2 * n + 1, n) == Reign { winner: none, end: none }
-    expect history.reign_at(2 * n - 1, n) == Reign { winner: none, end: 2 * n }
+    expect history.reign_at(530, at: 2 * n) == Reign { winner: n, end: 2 * n + 1 }
+    expect history.reign_at(n + 1, at: 2 * n + 1) == Reign { winner: none, end: none }
+    expect history.reign_at(n + 1, at: 2 * n - 1) == Reign { winner: none, end: 2 * n }
   }
 }
 
@@ -54,7 +54,7 @@ test "a reign is cut short by a newer write, and not by those that it hides" {
   cover = history.writes.size
   history.add(Write { value: none, period: Period.starting(0), recorded: 200 })
   history.add(Write { value: 1, period: Period.between(50, 60), recorded: 201 })
-  expect history.reign_at(0, 200) == Reign { winner: cover, end: none }
-  expect history.reign_at(0, 201) == Reign { winner: cover, end: 50 }
-  expect history.reign_at(50, 201) == Reign { winner: cover + 1, end: 60 }
+  expect history.reign_at(cover + 1, at: 0) == Reign { winner: cover, end: none }
+  expect history.reign_at(cover + 2, at: 0) == Reign { winner: cover, end: 50 }
+  expect history.reign_at(cover + 2, at: 50) == Reign { winner: cover + 1, end: 60 }
 }

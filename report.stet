@@ -2,9 +2,12 @@
 
 part proofs/report
 
-import ./history { History, Write, is_backward, new_source, old_source, source }
+import ./history {
+  History, Write, is_backward, is_reign, is_winner, new_source, old_source, source, sums_up,
+}
 import ./period as periods { Period, is_asked, is_between }
-import ./steps { Reign }
+import ./span as spans { Span }
+import ./steps { Reign, Step }
 
 // What one moment knew of a stretch of time. After a withdrawal, it has that write's `recorded` and
 // no `value`. Where no known write covers the time, it has neither.
@@ -20,6 +23,20 @@ pub data Revision<K: Key + Ordered + Copy + Owned, Value: Owned, Time: Key + Ord
   period: Period<Time>,
   before: Side<Value, Known>,
   after: Side<Value, Known>,
+}
+
+// Returns the positions of a key's writes that lie between a report's two moments.
+pub fn span_of<Value: Owned, Time: Key + Ordered + Copy + Owned, Known: Key + Ordered + Copy + Owned>(
+  history: History<Value, Time, Known>,
+  since: Known?,
+  known_at: Known?,
+) -> Span {
+  proved require not is_backward(since, known_at)
+
+  claim result.end <= history.writes.size
+  claim is_span(result, history.writes, since, known_at)
+
+  spans.between(history.writes, since, known_at, (write, moment) => write.recorded <= moment)
 }
 
 // Walks through the times that were written between the two moments, a stretch at a time.
@@ -41,7 +58,9 @@ pub fn compare<K: Key + Ordered + Copy + Owned, Value: Owned, Time: Key + Ordere
 
   claim has_every_change(result, key, history.writes, since, known_at, within)
 
-  news = history.steps_since(since, known_at, within)
+  span = span_of(history, since, known_at)
+  news = history.steps_of(span.first, span.end, within)
+  proof steps_are_new_sources(news, history.writes, span, since, known_at, within)
   limit = within?.end
   var revisions = List<Revision<K, Value, Time, Known>>()
   var next: Time? = within?.start else news.first()?.start
@@ -75,12 +94,8 @@ pub fn compare<K: Key + Ordered + Copy + Owned, Value: Owned, Time: Key + Ordere
     newer = steps.reign_at(news, start)
     var end = periods.earlier_end(newer.end, limit)
     if newer.winner is not none {
-      older = if since is none {
-        Reign<Time> { winner: none, end: none }
-      } else {
-        history.reign_at(start, since)
-      }
-
+      older = history.reign_at(span.first, start)
+      proof reign_is_old_source(older, history.writes, span, start, since, known_at)
       end = periods.earlier_end(end, older.end)
       (before, after) = (side_of(history, older.winner), side_of(history, newer.winner))
       if before.value is not none or after.value is not none {
@@ -108,6 +123,20 @@ fn side_of<Value: Owned, Time: Key + Ordered + Copy + Owned, Known: Key + Ordere
 }
 
 // The claims are written in terms of these definitions, which are never compiled.
+
+// Whether just the writes before `span` were known at `since`, and just those before its end at
+// `known_at`.
+pub spec fn is_span<Value: Owned, Time: Key + Ordered + Copy + Owned, Known: Key + Ordered + Copy + Owned>(
+  span: Span,
+  writes: [Write<Value, Time, Known>],
+  since: Known?,
+  known_at: Known?,
+) -> Bool {
+  every at, write in writes {
+    (since is not none and write.is_known(since)) == (at < span.first)
+      and write.is_known(known_at) == (at < span.end)
+  }
+}
 
 // The positions of the writes that scans take at a report's two moments.
 pub spec fn sources<Value: Owned, Time: Key + Ordered + Copy + Owned, Known: Key + Ordered + Copy + Owned>(

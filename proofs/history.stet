@@ -3,7 +3,7 @@
 part of history
 
 // Whether `winner` is the last position in `first..end` whose write covers the time.
-spec fn is_winner<Value: Owned, Time: Key + Ordered + Copy + Owned, Known: Key + Ordered + Copy + Owned>(
+pub spec fn is_winner<Value: Owned, Time: Key + Ordered + Copy + Owned, Known: Key + Ordered + Copy + Owned>(
   winner: Int?,
   writes: [Write<Value, Time, Known>],
   first: Int,
@@ -20,7 +20,7 @@ spec fn is_winner<Value: Owned, Time: Key + Ordered + Copy + Owned, Known: Key +
 
 // Whether `flat` names the right winner at every time in `within`, among the writes in
 // `first..end`.
-spec fn sums_up<Value: Owned, Time: Key + Ordered + Copy + Owned, Known: Key + Ordered + Copy + Owned>(
+pub spec fn sums_up<Value: Owned, Time: Key + Ordered + Copy + Owned, Known: Key + Ordered + Copy + Owned>(
   flat: [Step<Time>],
   writes: [Write<Value, Time, Known>],
   first: Int,
@@ -36,7 +36,7 @@ spec fn sums_up<Value: Owned, Time: Key + Ordered + Copy + Owned, Known: Key + O
 
 // Whether `reign` has the winner among the writes in `first..end` from `at` on, and ends just where
 // that changes.
-spec fn is_reign<Value: Owned, Time: Key + Ordered + Copy + Owned, Known: Key + Ordered + Copy + Owned>(
+pub spec fn is_reign<Value: Owned, Time: Key + Ordered + Copy + Owned, Known: Key + Ordered + Copy + Owned>(
   reign: Reign<Time>,
   writes: [Write<Value, Time, Known>],
   first: Int,

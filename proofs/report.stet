@@ -1,6 +1,51 @@
-// Why a report's walk ends: each stretch passes the start or the end of some write.
+// Why a report's walk finds the writes that scans would take, and why it ends: each stretch passes
+// the start or the end of some write.
 
 part of report
+
+proof fn steps_are_new_sources<Value: Owned, Time: Key + Ordered + Copy + Owned, Known: Key + Ordered + Copy + Owned>(
+  news: [Step<Time>],
+  writes: [Write<Value, Time, Known>],
+  span: Span,
+  since: Known?,
+  known_at: Known?,
+  within: Period<Time>?,
+) {
+  require is_span(span, writes, since, known_at)
+  require sums_up(news, writes, span.first, span.end, within)
+
+  claim every time: Time {
+    if is_asked(time, within) {
+      steps.winner_of(news, time) == new_source(writes, time, since, known_at)
+    }
+  }
+}
+
+proof fn reign_is_old_source<Value: Owned, Time: Key + Ordered + Copy + Owned, Known: Key + Ordered + Copy + Owned>(
+  reign: Reign<Time>,
+  writes: [Write<Value, Time, Known>],
+  span: Span,
+  start: Time,
+  since: Known?,
+  known_at: Known?,
+) {
+  require is_span(span, writes, since, known_at)
+  require is_reign(reign, writes, 0, span.first, start)
+
+  claim old_source(writes, start, since) == reign.winner
+  claim if reign.end is some(end) {
+    start < end and old_source(writes, end, since) != reign.winner
+  }
+
+  claim every time: Time {
+    if is_between(time, start, reign.end) { old_source(writes, time, since) == reign.winner }
+  }
+
+  prove every time: Time {
+    is_winner(reign.winner, writes, 0, span.first, time)
+      == (old_source(writes, time, since) == reign.winner)
+  }
+}
 
 // How many of the writes' starts and ends come after a time.
 spec fn bounds_after<Value: Owned, Time: Key + Ordered + Copy + Owned, Known: Key + Ordered + Copy + Owned>(

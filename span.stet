@@ -1,0 +1,28 @@
+// Turns a report's two moments into positions, in a list that's in the order recorded. This is
+// where a none at either end gets its meaning, so the code that uses a span has no special cases.
+
+// The items before `first` were known at a report's first moment, and those before `end` at its
+// second. So the ones in `first..end` are what it reports.
+pub data Span { first: Size, end: Size } where first <= end
+
+pub fn Span.is_empty(self) -> Bool { @first == @end }
+
+// A `since` of none comes before every item, and a `known_at` of none after them all.
+pub fn between<Item: Owned, Known: Owned>(
+  items: [Item],
+  since: Known?,
+  known_at: Known?,
+  is_known: pure fn(Item, Known) -> Bool,
+) -> Span {
+  end = match known_at {
+    some(moment) => items.partition_point(item => is_known(item, moment))
+    none => items.size
+  }
+
+  first = match since {
+    some(moment) => items[..end].partition_point(item => is_known(item, moment))
+    none => 0
+  }
+
+  Span { first, end }
+}
