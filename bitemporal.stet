@@ -440,9 +440,7 @@ pub fn BitemporalMap.revisions(
   entries
 }
 
-// Returns, in order, the keys that were written between a report's moments. The journal knows
-// nothing of periods, so most of its lines may be for writes outside `within`. If there are more
-// lines than keys, each key is searched instead.
+// Returns, in order, the keys that were written between a report's moments.
 fn BitemporalMap.keys_to_report(
   self,
   since: Known?,
@@ -462,8 +460,10 @@ fn BitemporalMap.keys_to_report(
     }
   }
 
-  most_lines: Size? = if within is none { none } else { @histories.size }
-  if @journal.keys_written(since, known_at, most_lines) is some(written) { return written }
+  // A report of all time pays for each of these lines anyway. One within a period mustn't, since
+  // most may be for writes outside it. So if they outnumber the keys, it searches each key instead.
+  lines = @journal.lines_between(since, known_at)
+  if within is none or lines.size <= @histories.size { return @journal.keys_of(lines) }
 
   var keys = List<read K>()
   for entry in @histories.iter() {

@@ -1,11 +1,11 @@
 // Which of a map's keys were written at each moment. With it, a report of the whole map visits only
 // the keys that were written between its two moments.
 
-import ./history { is_backward }
+import ./span as spans
 
 // A line stands for all of one key's writes at one moment. It has the key's number, so that a long
 // key isn't stored again for each line.
-type Line<Known: Key + Ordered + Copy + Owned> { key_number: Size, recorded: Known }
+pub data Line<Known: Key + Ordered + Copy + Owned> { key_number: Size, recorded: Known }
 
 pub type Journal<K: Key + Ordered + Copy + Owned, Known: Key + Ordered + Copy + Owned> {
   pub readonly keys: List<K>,  // A key's number is its position.
@@ -103,39 +103,39 @@ pub fn Journal.release(edit self, key_number: Size) {
   @spare_numbers.push(key_number)
 }
 
-// Returns, in order, the keys with a write that was recorded after `since` and by `known_at`. None
-// leaves that end open. It returns none if it would have to go through more than `most_lines`.
-pub fn Journal.keys_written(
-  self,
-  since: Known?,
-  known_at: Known?,
-  most_lines: Size?,
-) -> List<read K>? {
+// Returns the lines that lie between a report's two moments. It finds them by searching, so a
+// caller can count them before it decides to go through them.
+pub fn Journal.lines_between(self, since: Known?, known_at: Known?) -> [Line<Known>] {
   from self
-  proved require not is_backward(since, known_at)
 
-  claim if result is some(keys) {
-    every later in 0..keys.size {
-      every earlier in 0..later { keys[earlier] < keys[later] }
-    }
-  }
-
+  claim every line in result { line.key_number < @keys.size }
   claim every number in 0..@keys.size {
     every moment: Known {
-      if result is some(keys)
-          and @has(number, moment)
+      if @has(number, moment)
           and (since is not some(first) or first < moment)
           and (known_at is not some(second) or moment <= second) {
-        keys.has(@keys[number])
+        any line in result { line.key_number == number }
       }
     }
   }
 
-  first = @lines.partition_point(line => since is some(moment) and line.recorded <= moment)
-  end = @lines.partition_point(line => known_at is not some(moment) or line.recorded <= moment)
-  if most_lines is some(most) and end - first > most { return none }
+  span = spans.between(@lines, since, known_at, (line, moment) => line.recorded <= moment)
+  @lines[span.first..span.end]
+}
+
+// Returns the keys of some of this journal's lines, in order and once each.
+pub fn Journal.keys_of(self, lines: [Line<Known>]) -> List<read K> {
+  from self
+  proved require every line in lines { line.key_number < @keys.size }
+
+  claim every later in 0..result.size {
+    every earlier in 0..later { result[earlier] < result[later] }
+  }
+
+  claim every line in lines { result.has(@keys[line.key_number]) }
+
   var keys = List<read K>()
-  for line in @lines[first..end] { keys.push(@keys[line.key_number]) }
+  for line in lines { keys.push(@keys[line.key_number]) }
   keys.sort()
   keys.dedup()
   keys

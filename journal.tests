@@ -9,8 +9,7 @@ fn three_keys() -> Journal<Text, Int> {
 }
 
 fn listed(journal: Journal<Text, Int>, since: Int?, known_at: Int) -> Text {
-  keys = journal.keys_written(since, known_at, most_lines: none) else panic("there's no limit")
-  "{keys}"
+  "{journal.keys_of(journal.lines_between(since, known_at))}"
 }
 
 test "the latest moment's lines can be removed in any order" {
@@ -32,7 +31,8 @@ test "a new key takes over the number of one that has left" {
   expect listed(journal, 2, 3) == `["d", "e"]`
 }
 
-test "only the lines between the two moments count toward the limit" {
-  expect three_keys().keys_written(1, 2, most_lines: 3) is not none
-  expect three_keys().keys_written(none, 2, most_lines: 3) is none
+test "a report has only the lines between its two moments to count" {
+  journal = three_keys()
+  expect journal.lines_between(1, 2).size == 3 and journal.lines_between(none, 2).size == 4
+  expect journal.lines_between(none, 1).size == 1 and journal.lines_between(2, none).is_empty()
 }
