@@ -10,15 +10,16 @@
 pub module
 
 import sorted { SortedMap }
-import ./history { History, is_backward, scan }
+import ./history { History }
 import ./journal { Journal }
 import ./period as periods
-import ./report
+import ./report { is_backward }
+import ./write as writes { scan }
 
 pub type Period<Time> = periods.Period<Time>
 pub type EmptyPeriod = periods.EmptyPeriod
 
-pub type Write<Value, Time, Known> = history.Write<Value, Time, Known>
+pub type Write<Value, Time, Known> = writes.Write<Value, Time, Known>
 pub type Segment<Value, Time, Known> = history.Segment<Value, Time, Known>
 pub type Revision<K, Value, Time, Known> = report.Revision<K, Value, Time, Known>
 pub type Side<Value, Known> = report.Side<Value, Known>

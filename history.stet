@@ -11,23 +11,10 @@ part proofs/history
 
 import ./period as periods { Period, is_asked, is_between }
 import ./steps { Reign, Step }
+import ./write { Write, scan, source }
 
 // A larger number saves memory, and gives each search more runs to try.
 const fan_out = 8
-
-// One change to a key. A `value` of none withdraws the key's value over the period.
-pub data Write<Value: Owned, Time: Key + Ordered + Copy + Owned, Known: Key + Ordered + Copy + Owned> {
-  value: Value?,
-  period: Period<Time>,
-  recorded: Known,
-}
-
-// Whether this write had been recorded by `known_at`. None stands for the present.
-pub fn Write.is_known(self, known_at: Known?) -> Bool {
-  claim result == not (known_at is some(moment) and moment < @recorded)
-
-  known_at is not some(moment) or @recorded <= moment
-}
 
 // A stretch of a timeline over which one write's value held. `period` is what later writes left of
 // that write's own period.
@@ -349,60 +336,6 @@ pub spec fn most_probes(size: Int) -> Int {
   claim result >= 0
 
   if size <= 0 { 0 } else { 7 + most_probes(size / 8) }
-}
-
-pub spec fn Write.applies(self, at: Time, known_at: Known?) -> Bool {
-  @is_known(known_at) and @period.covers(at)
-}
-
-// The rule for every answer: scan the writes, and take the last known one that covers the time.
-pub spec fn scan<Value: Owned, Time: Key + Ordered + Copy + Owned, Known: Key + Ordered + Copy + Owned>(
-  writes: [Write<Value, Time, Known>],
-  at: Time,
-  known_at: Known?,
-) -> Value? {
-  writes[try source(writes, at, known_at)].value
-}
-
-// The position of the write that a scan takes.
-pub spec fn source<Value: Owned, Time: Key + Ordered + Copy + Owned, Known: Key + Ordered + Copy + Owned>(
-  writes: [Write<Value, Time, Known>],
-  at: Time,
-  known_at: Known?,
-) -> Int? {
-  writes.find_last_where(write => write.applies(at, known_at))
-}
-
-// The same for a report's first moment, where none means that nothing was known yet.
-pub spec fn old_source<Value: Owned, Time: Key + Ordered + Copy + Owned, Known: Key + Ordered + Copy + Owned>(
-  writes: [Write<Value, Time, Known>],
-  at: Time,
-  since: Known?,
-) -> Int? {
-  if since is none { none } else { source(writes, at, since) }
-}
-
-// The position of the write that a scan takes at a report's second moment, if it took another or
-// none at the first.
-pub spec fn new_source<Value: Owned, Time: Key + Ordered + Copy + Owned, Known: Key + Ordered + Copy + Owned>(
-  writes: [Write<Value, Time, Known>],
-  at: Time,
-  since: Known?,
-  known_at: Known?,
-) -> Int? {
-  if source(writes, at, known_at) == old_source(writes, at, since) {
-    none
-  } else {
-    source(writes, at, known_at)
-  }
-}
-
-// Whether a report's first moment is after its second.
-pub spec fn is_backward<Known: Key + Ordered + Copy + Owned>(
-  since: Known?,
-  known_at: Known?,
-) -> Bool {
-  since is some(first) and known_at is some(second) and first > second
 }
 
 // Whether one write gives the answer all through a segment, which has that write's value and

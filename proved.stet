@@ -3,9 +3,10 @@
 
 part proofs/past
 
-import ./history { are_apart, is_backward, is_stretch, scan, shown_at, source }
+import ./history { are_apart, is_stretch, shown_at }
 import ./bitemporal { BitemporalMap, Change, Period, Revision, Segment, Write, writes_among }
-import ./report { are_in_order, has_every_change, is_revision, sources }
+import ./report { are_in_order, has_every_change, is_backward, is_revision, sources }
+import ./write { scan }
 
 pub type Numbers = BitemporalMap<Int, Int, Int, Int>
 

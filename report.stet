@@ -1,13 +1,13 @@
-// Compares what one key's history said at two recording moments.
+// What a report means, and how one key's is made: by comparing what its history said at two
+// recording moments.
 
 part proofs/report
 
-import ./history {
-  History, Write, is_backward, is_reign, is_winner, new_source, old_source, source, sums_up,
-}
+import ./history { History, is_reign, is_winner, sums_up }
 import ./period as periods { Period, is_asked, is_between }
 import ./span as spans { Span }
 import ./steps { Reign, Step }
+import ./write { Write, source }
 
 // What one moment knew of a stretch of time. After a withdrawal, it has that write's `recorded` and
 // no `value`. Where no known write covers the time, it has neither.
@@ -124,6 +124,14 @@ fn side_of<Value: Owned, Time: Key + Ordered + Copy + Owned, Known: Key + Ordere
 
 // The claims are written in terms of these definitions, which are never compiled.
 
+// Whether a report's first moment is after its second.
+pub spec fn is_backward<Known: Key + Ordered + Copy + Owned>(
+  since: Known?,
+  known_at: Known?,
+) -> Bool {
+  since is some(first) and known_at is some(second) and first > second
+}
+
 // Whether just the writes before `span` were known at `since`, and just those before its end at
 // `known_at`.
 pub spec fn is_span<Value: Owned, Time: Key + Ordered + Copy + Owned, Known: Key + Ordered + Copy + Owned>(
@@ -136,6 +144,16 @@ pub spec fn is_span<Value: Owned, Time: Key + Ordered + Copy + Owned, Known: Key
     (since is not none and write.is_known(since)) == (at < span.first)
       and write.is_known(known_at) == (at < span.end)
   }
+}
+
+// The position of the write that a scan takes at a report's first moment, where none means that
+// nothing was known yet.
+spec fn old_source<Value: Owned, Time: Key + Ordered + Copy + Owned, Known: Key + Ordered + Copy + Owned>(
+  writes: [Write<Value, Time, Known>],
+  at: Time,
+  since: Known?,
+) -> Int? {
+  if since is none { none } else { source(writes, at, since) }
 }
 
 // The positions of the writes that scans take at a report's two moments.

@@ -3,6 +3,21 @@
 
 part of report
 
+// The position of the write that a scan takes at a report's second moment, if it took another or
+// none at the first.
+spec fn new_source<Value: Owned, Time: Key + Ordered + Copy + Owned, Known: Key + Ordered + Copy + Owned>(
+  writes: [Write<Value, Time, Known>],
+  at: Time,
+  since: Known?,
+  known_at: Known?,
+) -> Int? {
+  if source(writes, at, known_at) == old_source(writes, at, since) {
+    none
+  } else {
+    source(writes, at, known_at)
+  }
+}
+
 proof fn steps_are_new_sources<Value: Owned, Time: Key + Ordered + Copy + Owned, Known: Key + Ordered + Copy + Owned>(
   news: [Step<Time>],
   writes: [Write<Value, Time, Known>],
