@@ -14,13 +14,14 @@ import ./history { History }
 import ./journal { Journal }
 import ./period as periods
 import ./report { is_backward }
+import ./timeline as timelines
 import ./write as writes { scan }
 
 pub type Period<Time> = periods.Period<Time>
 pub type EmptyPeriod = periods.EmptyPeriod
 
 pub type Write<Value, Time, Known> = writes.Write<Value, Time, Known>
-pub type Segment<Value, Time, Known> = history.Segment<Value, Time, Known>
+pub type Segment<Value, Time, Known> = timelines.Segment<Value, Time, Known>
 pub type Revision<K, Value, Time, Known> = report.Revision<K, Value, Time, Known>
 pub type Side<Value, Known> = report.Side<Value, Known>
 
@@ -352,14 +353,14 @@ pub fn BitemporalMap.timeline(
 
   claim never panics
   claim terminates
-  claim history.are_apart(result)
+  claim timelines.are_apart(result)
   claim every time: Time {
-    identical(history.shown_at(result, time), @answer(key, time, known_at))
+    identical(timelines.shown_at(result, time), @answer(key, time, known_at))
   }
 
-  claim every segment in result { history.is_stretch(segment, @writes_to(key), known_at) }
+  claim every segment in result { timelines.is_stretch(segment, @writes_to(key), known_at) }
 
-  (@histories.get(key) else return []).timeline(known_at)
+  timelines.segments_of(@histories.get(key) else return [], known_at)
 }
 
 // Returns the audit trail behind what `get` answers: each known write that covers the time, oldest

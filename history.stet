@@ -11,18 +11,10 @@ part proofs/history
 
 import ./period as periods { Period, is_asked, is_between }
 import ./steps { Reign, Step }
-import ./write { Write, scan, source }
+import ./write { Write, scan }
 
 // A larger number saves memory, and gives each search more runs to try.
 const fan_out = 8
-
-// A stretch of a timeline over which one write's value held. `period` is what later writes left of
-// that write's own period.
-pub data Segment<Value: Owned, Time: Key + Ordered + Copy + Owned, Known: Key + Ordered + Copy + Owned> {
-  value: read Value,
-  period: Period<Time>,
-  recorded: Known,
-}
 
 // No run is empty, so a search that skips one always gets nearer to the first write.
 type RunLength = Size where it > 0
@@ -148,7 +140,7 @@ fn flatten<Value: Owned, Time: Key + Ordered + Copy + Owned, Known: Key + Ordere
 }
 
 // Returns how many writes were known. They're always the first ones.
-fn History.count_known(self, known_at: Known?) -> Int {
+pub fn History.count_known(self, known_at: Known?) -> Int {
   claim 0 <= result <= @writes.size
   claim every at, write in @writes { write.is_known(known_at) == (at < result) }
 
@@ -270,64 +262,6 @@ pub fn History.corrections(
   trail
 }
 
-pub fn History.timeline(self, known_at: Known?) -> List<Segment<Value, Time, Known>> {
-  from self
-
-  claim are_apart(result)
-  claim every time: Time {
-    identical(shown_at(result, time), scan(@writes, time, known_at))
-  }
-
-  claim every segment in result { is_stretch(segment, @writes, known_at) }
-
-  count = @count_known(known_at)
-  flat = flatten(@writes, @summaries, 0, count)
-
-  // The index and a scan choose the same write.
-  prove every time: Time {
-    steps.winner_of(flat, time) == source(@writes, time, known_at)
-  } by {
-    winner_is_source(steps.winner_of(flat, time), @writes, count, time, known_at)
-  }
-
-  var segments = List<Segment<Value, Time, Known>>()
-  for at, step in flat {
-    invariant are_apart(segments)
-    invariant every segment in segments { is_stretch(segment, @writes, known_at) }
-    invariant every segment in segments {
-      at == flat.size or (segment.period.end is some(end) and end <= flat[at].start)
-    }
-
-    invariant every time: Time {
-      if at == flat.size or time < flat[at].start {
-        scan(@writes, time, known_at) is none or shown_at(segments, time) is not none
-      }
-    }
-
-    // This step's winner gives the answer until the next step starts, and not there.
-    proof steps.step_holds_until_next(flat, at)
-    prove source(@writes, step.start, known_at) == step.winner
-    prove if at + 1 < flat.size {
-      source(@writes, flat[at + 1].start, known_at) != step.winner
-    } by {
-      steps.step_holds_until_next(flat, at + 1)
-    }
-
-    write = @writes[step.winner else continue]
-    value = write.value else continue
-    period = periods.of_bounds(step.start, flat.get(at + 1)?.start)
-    segments.push(Segment { value, period, recorded: write.recorded })
-  }
-
-  prove every time: Time {
-    identical(shown_at(segments, time), scan(@writes, time, known_at))
-  } by {
-    stretches_show_answers(segments, @writes, time, known_at)
-  }
-
-  segments
-}
-
 // How many times this call has tested one write's period, or made a binary search of one summary.
 pub spec fn probes() -> Int { Period.covers.calls.size + steps.winner_at.calls.size }
 
@@ -336,44 +270,4 @@ pub spec fn most_probes(size: Int) -> Int {
   claim result >= 0
 
   if size <= 0 { 0 } else { 7 + most_probes(size / 8) }
-}
-
-// Whether one write gives the answer all through a segment, which has that write's value and
-// moment, and ends only where that write stops giving the answer.
-pub spec fn is_stretch<Value: Owned, Time: Key + Ordered + Copy + Owned, Known: Key + Ordered + Copy + Owned>(
-  segment: Segment<Value, Time, Known>,
-  writes: [Write<Value, Time, Known>],
-  known_at: Known?,
-) -> Bool {
-  position = source(writes, segment.period.start, known_at) else return false
-  identical(writes[position].value, some(segment.value))
-    and writes[position].recorded == segment.recorded
-    and (segment.period.end is not some(end) or source(writes, end, known_at) != position)
-    and every time: Time {
-      if segment.period.covers(time) { source(writes, time, known_at) == position }
-    }
-}
-
-// Whether each segment ends by the time that any later one starts.
-pub spec fn are_apart<Value: Owned, Time: Key + Ordered + Copy + Owned, Known: Key + Ordered + Copy + Owned>(
-  segments: [Segment<Value, Time, Known>],
-) -> Bool {
-  every later in 0..segments.size {
-    every earlier in 0..later {
-      segments[earlier].period.end is some(end) and end <= segments[later].period.start
-    }
-  }
-}
-
-// The value that a timeline shows at one time.
-pub spec fn shown_at<Value: Owned, Time: Key + Ordered + Copy + Owned, Known: Key + Ordered + Copy + Owned>(
-  segments: [Segment<Value, Time, Known>],
-  at: Time,
-) -> Value? {
-  last = try segments.last()
-  if last.period.covers(at) {
-    some(last.value)
-  } else {
-    shown_at(segments[..segments.size - 1], at)
-  }
 }

@@ -3,9 +3,9 @@
 
 part proofs/past
 
-import ./history { are_apart, is_stretch, shown_at }
 import ./bitemporal { BitemporalMap, Change, Period, Revision, Segment, Write, writes_among }
 import ./report { are_in_order, has_every_change, is_backward, is_revision, sources }
+import ./timeline { are_apart, is_stretch, shown_at }
 import ./write { scan }
 
 pub type Numbers = BitemporalMap<Int, Int, Int, Int>
