@@ -1,4 +1,5 @@
-// The writes to one key, and the index that searches them.
+// The writes to one key, the index over them, and each search of that index. What's made from the
+// searches is in timeline.stet and report.stet.
 //
 // Writes are added and removed only at the end, so they're in the order recorded, and those that a
 // moment knew are a prefix of the list. Every 8th write ends a run whose flattened steps are kept
@@ -260,6 +261,57 @@ pub fn History.corrections(
 
   trail.reverse()
   trail
+}
+
+// The claims are written in terms of these definitions, which are never compiled.
+
+// Whether `winner` is the last position in `first..end` whose write covers the time.
+pub spec fn is_winner<Value: Owned, Time: Key + Ordered + Copy + Owned, Known: Key + Ordered + Copy + Owned>(
+  winner: Int?,
+  writes: [Write<Value, Time, Known>],
+  first: Int,
+  end: Int,
+  at: Time,
+) -> Bool {
+  0 <= first <= end <= writes.size and match winner {
+    some(position) => first <= position < end
+      and writes[position].period.covers(at)
+      and every later in position + 1..end { not writes[later].period.covers(at) }
+    none => every position in first..end { not writes[position].period.covers(at) }
+  }
+}
+
+// Whether `flat` names the right winner at every time in `within`, among the writes in
+// `first..end`.
+pub spec fn sums_up<Value: Owned, Time: Key + Ordered + Copy + Owned, Known: Key + Ordered + Copy + Owned>(
+  flat: [Step<Time>],
+  writes: [Write<Value, Time, Known>],
+  first: Int,
+  end: Int,
+  within: Period<Time>?,
+) -> Bool {
+  every time: Time {
+    if is_asked(time, within) {
+      is_winner(steps.winner_of(flat, time), writes, first, end, time)
+    }
+  }
+}
+
+// Whether `reign` has the winner among the writes in `first..end` from `at` on, and ends just where
+// that changes.
+pub spec fn is_reign<Value: Owned, Time: Key + Ordered + Copy + Owned, Known: Key + Ordered + Copy + Owned>(
+  reign: Reign<Time>,
+  writes: [Write<Value, Time, Known>],
+  first: Int,
+  end: Int,
+  at: Time,
+) -> Bool {
+  is_winner(reign.winner, writes, first, end, at)
+    and (reign.end is not some(stop)
+      or (at < stop and not is_winner(reign.winner, writes, first, end, stop)))
+    and every time: Time {
+      if is_between(time, at, reign.end) { is_winner(reign.winner, writes, first, end, time) }
+    }
 }
 
 // How many times this call has tested one write's period, or made a binary search of one summary.

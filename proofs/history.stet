@@ -1,55 +1,6 @@
-// What the proofs say of the index, and the lemmas that they use.
+// Why a search of the index finds what a scan would, in few probes.
 
 part of history
-
-// Whether `winner` is the last position in `first..end` whose write covers the time.
-pub spec fn is_winner<Value: Owned, Time: Key + Ordered + Copy + Owned, Known: Key + Ordered + Copy + Owned>(
-  winner: Int?,
-  writes: [Write<Value, Time, Known>],
-  first: Int,
-  end: Int,
-  at: Time,
-) -> Bool {
-  0 <= first <= end <= writes.size and match winner {
-    some(position) => first <= position < end
-      and writes[position].period.covers(at)
-      and every later in position + 1..end { not writes[later].period.covers(at) }
-    none => every position in first..end { not writes[position].period.covers(at) }
-  }
-}
-
-// Whether `flat` names the right winner at every time in `within`, among the writes in
-// `first..end`.
-pub spec fn sums_up<Value: Owned, Time: Key + Ordered + Copy + Owned, Known: Key + Ordered + Copy + Owned>(
-  flat: [Step<Time>],
-  writes: [Write<Value, Time, Known>],
-  first: Int,
-  end: Int,
-  within: Period<Time>?,
-) -> Bool {
-  every time: Time {
-    if is_asked(time, within) {
-      is_winner(steps.winner_of(flat, time), writes, first, end, time)
-    }
-  }
-}
-
-// Whether `reign` has the winner among the writes in `first..end` from `at` on, and ends just where
-// that changes.
-pub spec fn is_reign<Value: Owned, Time: Key + Ordered + Copy + Owned, Known: Key + Ordered + Copy + Owned>(
-  reign: Reign<Time>,
-  writes: [Write<Value, Time, Known>],
-  first: Int,
-  end: Int,
-  at: Time,
-) -> Bool {
-  is_winner(reign.winner, writes, first, end, at)
-    and (reign.end is not some(stop)
-      or (at < stop and not is_winner(reign.winner, writes, first, end, stop)))
-    and every time: Time {
-      if is_between(time, at, reign.end) { is_winner(reign.winner, writes, first, end, time) }
-    }
-}
 
 // How many writes are in the run that ends after `count` of them.
 spec fn run_ending(count: Int) -> Int {
