@@ -197,7 +197,7 @@ spec fn precedes<Time: Key + Ordered + Copy + Owned>(
   done.size == 0 or not 0 <= next < other.size or done[done.size - 1].start < other[next].start
 }
 
-proof fn later_steps_are_ignored<Time: Key + Ordered + Copy + Owned>(
+pub proof fn later_steps_are_ignored<Time: Key + Ordered + Copy + Owned>(
   steps: [Step<Time>],
   begun: Int,
   at: Time,

@@ -39,6 +39,13 @@ pub fn segments_of<Value: Owned, Time: Key + Ordered + Copy + Owned, Known: Key 
     winner_is_source(steps.winner_of(flat, time), history.writes, count, time, known_at)
   }
 
+  // Nothing has a value before the first step.
+  prove every time: Time {
+    if flat.size == 0 or time < flat[0].start { source(history.writes, time, known_at) is none }
+  } by {
+    steps.later_steps_are_ignored(flat, 0, time)
+  }
+
   var segments = List<Segment<Value, Time, Known>>()
   for at, step in flat {
     invariant are_apart(segments)
