@@ -221,7 +221,7 @@ pub fn BitemporalMap.take_back(edit self, key: K) -> Write<Value, Time, Known>
   @refuse_if_late(last.recorded) catch late { fail CantTakeBack.too_late(late) }
   edit found = @histories.get(key) else panic("a key with a write has a history")
   write = found.remove_last()
-  if not found.ends_at(write.recorded) { @journal.remove(found.key_number) }
+  if not found.ends_at(write.recorded) { @journal.remove_line(found.key_number) }
   if found.writes.is_empty() {
     @journal.release(found.key_number)
     _ = @histories.remove(key)
@@ -266,7 +266,8 @@ fn BitemporalMap.add(edit self, key: K, take write: Write<Value, Time, Known>) {
 
   @latest_recorded = write.recorded
   edit found = @histories.get_or_insert(key, History.new(key_number: @journal.next_number()))
-  if not found.ends_at(write.recorded) { @journal.add(key, found.key_number, write.recorded) }
+  if found.writes.is_empty() { @journal.enroll(key) }
+  if not found.ends_at(write.recorded) { @journal.add_line(found.key_number, write.recorded) }
   found.add(write)
 }
 

@@ -31,19 +31,44 @@ pub fn Journal.new() -> Journal<K, Known> {
 
 pub fn Journal.next_number(self) -> Size { @spare_numbers.last() else @keys.size }
 
-// Notes the first write to `key` at a moment. A key that's new has to come with the next number.
-pub fn Journal.add(edit self, key: K, key_number: Size, take recorded: Known) {
-  proved require key_number == @next_number() or @names(key_number, key)
-  proved require @ends_by(recorded)
-
+// Gives a new key the next number, which is a released one if there is any.
+pub fn Journal.enroll(edit self, key: K) {
   claim never panics
-  claim @names(key_number, key)
+  claim identical(@lines, old @lines) and @names((old self).next_number(), key)
   claim every number: Size {
     every other: K {
       if (old self).names(number, other) { @names(number, other) }
     }
   }
 
+  claim every number: Size {
+    every moment: Known {
+      if (old self).can_find(number, moment) { @can_find(number, moment) }
+    }
+  }
+
+  if @spare_numbers.pop() is some(number) {
+    @keys[number] = key
+  } else {
+    @keys.push(key)
+    @positions.push(0)  // This means nothing until the key has a line.
+  }
+}
+
+// Frees the number of a key that has no lines left.
+pub fn Journal.release(edit self, key_number: Size) {
+  proved require @is_in_use(key_number)
+
+  @spare_numbers.push(key_number)
+}
+
+// Notes a key's first write at a moment.
+pub fn Journal.add_line(edit self, key_number: Size, take recorded: Known) {
+  proved require @is_in_use(key_number)
+  proved require @ends_by(recorded)
+
+  claim never panics
+  claim @keys == old @keys and @spare_numbers == old @spare_numbers
   claim @ends_by(old recorded) and @has(key_number, old recorded)
   claim every number: Size {
     every moment: Known {
@@ -56,24 +81,13 @@ pub fn Journal.add(edit self, key: K, key_number: Size, take recorded: Known) {
     if (old self).can_find(number, old recorded) { @can_find(number, old recorded) }
   }
 
-  if key_number == @keys.size {
-    @keys.push(key)
-    @positions.push(@lines.size)
-  } else {
-    if @spare_numbers.last() == key_number {
-      @spare_numbers.pop()
-      @keys[key_number] = key
-    }
-
-    @positions[key_number] = @lines.size
-  }
-
+  @positions[key_number] = @lines.size
   @lines.push(Line { key_number, recorded })
 }
 
 // Removes a key's line at the latest moment. The last line is at that moment too, so it can fill
 // the gap without upsetting the order.
-pub fn Journal.remove(edit self, key_number: Size) {
+pub fn Journal.remove_line(edit self, key_number: Size) {
   proved require @can_find(key_number, @latest())
 
   spec latest = (old self).latest()
@@ -94,13 +108,6 @@ pub fn Journal.remove(edit self, key_number: Size) {
   position = @positions[key_number]
   @lines.swap_remove(position)
   if @lines.get(position) is some(moved) { @positions[moved.key_number] = position }
-}
-
-// Frees the number of a key that has no lines left.
-pub fn Journal.release(edit self, key_number: Size) {
-  proved require @is_in_use(key_number)
-
-  @spare_numbers.push(key_number)
 }
 
 // Returns the lines that lie between a report's two moments. It finds them by searching, so a

@@ -3,8 +3,9 @@
 // Has "a" at moment 1, and then "a", "b" and "c" at moment 2.
 fn three_keys() -> Journal<Text, Int> {
   var journal = Journal<Text, Int>.new()
-  journal.add("a", 0, recorded: 1)
-  for number, key in ["a", "b", "c"] { journal.add(key, number, recorded: 2) }
+  for key in ["a", "b", "c"] { journal.enroll(key) }
+  journal.add_line(0, recorded: 1)
+  for number in 0..3 { journal.add_line(number, recorded: 2) }
   journal
 }
 
@@ -15,7 +16,7 @@ fn listed(journal: Journal<Text, Int>, since: Int?, known_at: Int) -> Text {
 test "the latest moment's lines can be removed in any order" {
   var journal = three_keys(), left: List<Size> = [0, 1, 2]
   while not left.is_empty() {
-    journal.remove(left.remove(each(0..left.size)))
+    journal.remove_line(left.remove(each(0..left.size)))
     expect listed(journal, 1, 2) == "{left.map(number => journal.keys[number])}"
     expect listed(journal, none, 1) == `["a"]` and journal.lines.size == 1 + left.size
   }
@@ -23,9 +24,14 @@ test "the latest moment's lines can be removed in any order" {
 
 test "a new key takes over the number of one that has left" {
   var journal = three_keys()
-  journal.remove(1)
+  journal.remove_line(1)
   journal.release(1)
-  for key in ["d", "e"] { journal.add(key, journal.next_number(), recorded: 3) }
+  for key in ["d", "e"] {
+    number = journal.next_number()
+    journal.enroll(key)
+    journal.add_line(number, recorded: 3)
+  }
+
   expect journal.keys == ["a", "d", "c", "e"]
   expect listed(journal, 1, 2) == `["a", "c"]`
   expect listed(journal, 2, 3) == `["d", "e"]`
