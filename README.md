@@ -223,8 +223,8 @@ These laws are proved too, in proved.stet. The first four cover every query, inc
 - **How a period or a failure prints.**
 
 ## What's checked at run time
-`stet add` reports 2 calls of `panic` and 16 unproved guards. No input should reach any of them:
-- The guards check five positions that come out of an index, six that are used to add or take back a write, that two ranges of writes don't run backward, that a segment or a report's entry isn't empty, and that a report has no more stretches than its writes could make. For the types above, they're proved never to fail. They stay in the code because Stet only removes a guard whose proof is short.
+`stet add` reports 2 calls of `panic` and 14 unproved guards. No input should reach any of them:
+- The guards check five positions that come out of an index, six that are used to add or take back a write, that a segment or a report's entry isn't empty, and that a report has no more stretches than its writes could make. For the types above, they're proved never to fail. They stay in the code because Stet only removes a guard whose proof is short.
 - Both calls of `panic` are in Stet's SortedMap, which holds the keys. One is a check of its own, and the other is its limit of 2^48 keys. That's why a write isn't proved free of panics, though adding it to its key's history is.
 
 So a program that says `must terminate` or `must only panic explicitly` can use this package, and one that says `must not panic` is refused. Because of the guards, that's so even for a module that only calls `get`, `timeline`, `corrections`, `snapshot`, `take_back` or a report.

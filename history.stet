@@ -158,7 +158,7 @@ pub fn History.known(self, known_at: Known?) -> [Write<Value, Time, Known>] {
 
 // Returns the steps of the writes in `first..end`. They're right only at the times in `within`.
 pub fn History.steps_of(self, first: Size, end: Size, within: Period<Time>?) -> List<Step<Time>> {
-  proved require first <= end <= @writes.size
+  require first <= end <= @writes.size
 
   claim steps.is_ordered(result) and steps.has_no_repeats(result)
   claim sums_up(result, @writes, first, end, within)

@@ -14,6 +14,8 @@ pub fn between<Item: Owned, Known: Owned>(
   known_at: Known?,
   is_known: pure fn(Item, Known) -> Bool,
 ) -> Span {
+  claim result.end <= items.size
+
   end = match known_at {
     some(moment) => items.partition_point(item => is_known(item, moment))
     none => items.size
