@@ -4,9 +4,10 @@
 // that was recorded. Every query takes a `known_at`, and sees only the writes that were recorded
 // at or before that moment. If it's left out, the query sees every write.
 
-// There's no `must only panic explicitly` here. Four guards follow only from the index's claims,
-// and the release of an importer with other types of time would be refused for them. So each query
-// claims that it never panics. A write can't, since a SortedMap panics at 2^48 keys.
+// There's no `must only panic explicitly` here. The guards that README.md lists take long proofs to
+// rule out, and the release of an importer with other types of time would be refused for them.
+// Instead, each query, `close_through` and `take_back` claims that it never panics. A write makes
+// no such claim, because it can panic: the SortedMap does at 2^48 keys.
 pub module
 
 import sorted { SortedMap }

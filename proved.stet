@@ -59,9 +59,9 @@ spec fn is_all_after(action: Action, map: Numbers, moment: Int) -> Bool {
 // All that any query is asked, apart from its `known_at`.
 pub data Question { key: Int, at: Int, since: Int?, within: Period<Int>? }
 
-// No write or batch changes what any query reports for a moment before its own, and nor does taking
-// it back.
-pub fn writes_spare_the_past(
+// No action changes what any query answers for a moment before the writes that it makes or takes
+// back.
+pub fn actions_spare_the_past(
   edit map: Numbers,
   action: Action,
   question: Question,
@@ -73,7 +73,7 @@ pub fn writes_spare_the_past(
 
   before = copy map
   act(edit map, action, known_at)
-  report_the_same(map, before, question, known_at)
+  answer_every_query_alike(map, before, question, known_at)
 }
 
 // Once a moment is closed or before the latest write, no calls of any kind change what any query
@@ -96,7 +96,7 @@ pub fn past_is_final(
     act(edit map, action, known_at)
   }
 
-  report_the_same(map, before, question, known_at)
+  answer_every_query_alike(map, before, question, known_at)
 }
 
 // So closing a moment makes it final, along with every earlier one.
@@ -126,7 +126,7 @@ pub fn closing_changes_no_answer(
 
   before = copy map
   map.close_through(closed)
-  report_the_same(map, before, question, known_at)
+  answer_every_query_alike(map, before, question, known_at)
 }
 
 // Once a write is taken back, every query answers as it does for any map that never had it, and has
@@ -144,7 +144,7 @@ pub fn taking_back_leaves_no_trace(
   claim result
 
   taken = map.take_back(key) catch _ { return false }
-  taken == write and report_the_same(map, without, question, known_at)
+  taken == write and answer_every_query_alike(map, without, question, known_at)
 }
 
 // A slip that's seen at once can always be taken back, which restores every answer. Any write can
@@ -164,12 +164,17 @@ pub fn slip_can_be_mended(
   if not attempt(edit map, slip) { return true }
   taken = map.take_back(slip.key) catch _ { return false }
   taken == Write { value: slip.value, period: slip.period, recorded: slip.recorded }
-    and report_the_same(map, before, question, known_at)
+    and answer_every_query_alike(map, before, question, known_at)
     and attempt(edit map, mended)
 }
 
 // Asks both maps every query.
-fn report_the_same(map: Numbers, before: Numbers, question: Question, known_at: Int?) -> Bool {
+fn answer_every_query_alike(
+  map: Numbers,
+  before: Numbers,
+  question: Question,
+  known_at: Int?,
+) -> Bool {
   proved require differs_only_after(map, before, known_at)
 
   claim result
@@ -197,11 +202,11 @@ fn report_the_same(map: Numbers, before: Numbers, question: Question, known_at: 
     and timeline == old_timeline
     and snapshot == old_snapshot
     and keys == old_keys
-    and tell_the_same_changes(map, before, question, known_at)
+    and give_the_same_reports(map, before, question, known_at)
 }
 
 // Asks both maps for both reports. One that runs backward is refused alike by every map.
-fn tell_the_same_changes(
+fn give_the_same_reports(
   map: Numbers,
   before: Numbers,
   question: Question,
