@@ -7,7 +7,8 @@ pub data Span { first: Size, end: Size } where first <= end
 
 pub fn Span.is_empty(self) -> Bool { @first == @end }
 
-// A `since` of none comes before every item, and a `known_at` of none after them all.
+// Returns the items that were known at `known_at`, and not at `since`. A `since` of none comes
+// before every item, and a `known_at` of none after them all.
 pub fn between<Item: Owned, Known: Owned>(
   items: [Item],
   since: Known?,
@@ -16,15 +17,17 @@ pub fn between<Item: Owned, Known: Owned>(
 ) -> Span {
   claim result.end <= items.size
 
+  // Both search the whole list, so that their first probes are the same items, which stay in the
+  // cache. Searching just `items[..end]` makes a small report on a large map a fifth slower.
+  first = match since {
+    some(moment) => items.partition_point(item => is_known(item, moment))
+    none => 0
+  }
+
   end = match known_at {
     some(moment) => items.partition_point(item => is_known(item, moment))
     none => items.size
   }
 
-  first = match since {
-    some(moment) => items[..end].partition_point(item => is_known(item, moment))
-    none => 0
-  }
-
-  Span { first, end }
+  Span { first: min(first, end), end }
 }

@@ -11,4 +11,5 @@ test positions {
   20, 20     => (3, 3)
   19, none   => (1, 4)
   30, none   => (4, 4)
+  30, 10     => (1, 1)
 }
