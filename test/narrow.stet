@@ -1,7 +1,8 @@
 // Times reports within short periods of a very long timeline, and checks their entries. Each is
 // asked of the one key, and then of the whole map.
 
-import bitemporal { BitemporalMap, Period, Revision, Side }
+import bitemporal { BitemporalMap, Period }
+import ./texts { change_text }
 
 type Numbers = BitemporalMap<Int, Int, Int, Int>
 
@@ -9,16 +10,6 @@ const sensor = 0
 
 data WrongAnswer { job: Text, lines: List<Text> }
 data TooSlow { job: Text, done: Int }
-
-fn side_text(side: Side<Int, Int>) -> Text {
-  value = side.value.map(value => "{value}") else "no value"
-  recorded = side.recorded.map(recorded => "{recorded}") else "no write"
-  "{value} ({recorded})"
-}
-
-fn line_of(entry: Revision<Int, Int, Int, Int>) -> Text {
-  "{entry.period}, {side_text(entry.before)} to {side_text(entry.after)}"
-}
 
 fn new_reading(time: Int, n: Int) -> Text {
   "from {time} until {time + 1}, no value (no write) to {n} ({n})"
@@ -41,7 +32,7 @@ fn ask(map: Numbers, title: Str, questions: [Question]) {
       }
 
       spent += Clock.monotonic() - start
-      lines = report.map(entry => line_of(entry))
+      lines = report.map(entry => change_text(entry))
       if lines != question.lines { fail WrongAnswer { job, lines } }
       if spent >= 1s { fail TooSlow { job, done } }
     }

@@ -2,15 +2,7 @@
 
 import bitemporal { BitemporalMap, Change, LateWrite, Period }
 import time { Date }
-
-type Salaries = BitemporalMap<Text, Int, Int, Int>
-
-fn with_raise() -> Salaries {
-  var salaries = Salaries.new()
-  salaries.set("Ann", 5000, Period.starting(1), recorded: 10)
-  salaries.set("Ann", 5500, Period.starting(3), recorded: 20)
-  salaries
-}
+import ./helpers { Salaries, january, timeline_lines, with_backdated_raise }
 
 // Tries to correct Ann's raise, and returns the refusal if there is one.
 fn correct(edit salaries: Salaries, recorded: Int) -> LateWrite<Int>? {
@@ -27,7 +19,7 @@ fn by_write(recorded: Int, latest: Int) -> LateWrite<Int> {
 }
 
 test "a correction has to be recorded after the closed moment" {
-  var salaries = with_raise()
+  var salaries = with_backdated_raise()
   salaries.close_through(25)
   expect correct(edit salaries, recorded: 22) == by_closing(22, 25)
   expect correct(edit salaries, recorded: 25) == by_closing(25, 25)
@@ -37,17 +29,17 @@ test "a correction has to be recorded after the closed moment" {
 }
 
 test "closing is no write" {
-  var salaries = with_raise()
+  var salaries = with_backdated_raise()
   expect salaries.latest_closed is none
   salaries.close_through(25)
   expect salaries.latest_closed == 25 and salaries.latest_recorded == 20
   expect salaries.keys() == ["Ann"] and salaries.writes("Ann").size == 2
-  expect salaries.timeline("Ann").map(segment => "{segment.value} {segment.period}")
-    == ["5000 from 1 until 3", "5500 from 3 on"]
+  expect timeline_lines(salaries.timeline("Ann"))
+    == ["5000, from 1 until 3 (10)", "5500, from 3 on (20)"]
 }
 
 test "closing the latest write's moment refuses every kind of write, and names the closing" {
-  var salaries = with_raise()
+  var salaries = with_backdated_raise()
   salaries.close_through(20)
   (hired, leave) = (Period.starting(1), Period.between(7, 8))
   both: List<Change<Text, Int, Int>> = [
@@ -65,7 +57,7 @@ test "closing the latest write's moment refuses every kind of write, and names t
 }
 
 test "closing is never undone" {
-  var salaries = with_raise()
+  var salaries = with_backdated_raise()
   for moment in [25, 15, 25] {
     salaries.close_through(moment)
     expect salaries.latest_closed == 25
@@ -77,7 +69,7 @@ test "closing is never undone" {
 }
 
 test "closing a moment before the latest write leaves that write in the way" {
-  var salaries = with_raise()
+  var salaries = with_backdated_raise()
   salaries.close_through(15)
   expect salaries.latest_closed == 15
   expect correct(edit salaries, recorded: 12) is some(late)
@@ -87,15 +79,13 @@ test "closing a moment before the latest write leaves that write in the way" {
 }
 
 test "a write after the closed moment is in the way, and its own moment stays open" {
-  var salaries = with_raise()
+  var salaries = with_backdated_raise()
   salaries.close_through(25)
   salaries.set("Bob", 4000, Period.starting(1), recorded: 30)
   expect correct(edit salaries, recorded: 22) == by_write(22, 30)
   expect correct(edit salaries, recorded: 30) is none
   expect salaries.latest_closed == 25
 }
-
-fn january(day: Int) -> Date { Date { year: 2027, month: 1, day } }
 
 test "an empty map can be closed, and its refusal speaks of no other write" {
   var salaries = BitemporalMap<Text, Int, Int, Date>.new()
@@ -122,7 +112,7 @@ test "a refusal by a closing prints the write's moment, and then the closed one"
 }
 
 test "a latest_closed of none, used as a known_at, sees every later write" {
-  var salaries = with_raise()
+  var salaries = with_backdated_raise()
   bookmark = salaries.latest_closed
   expect correct(edit salaries, recorded: 30) is none
   expect bookmark is none and salaries.get("Ann", at: 4, known_at: bookmark) == 5600
@@ -130,7 +120,7 @@ test "a latest_closed of none, used as a known_at, sees every later write" {
 
 // This is README.md's advice for a value that can't be copied.
 test "a caller can tell beforehand whether a write will be accepted" {
-  var salaries = each(Salaries.new(), with_raise())
+  var salaries = each(Salaries.new(), with_backdated_raise())
   if each(none, some(19), some(20), some(21)) is some(moment) { salaries.close_through(moment) }
   recorded = each(18..=22)
   is_in_time = (salaries.latest_recorded is not some(latest) or recorded >= latest)

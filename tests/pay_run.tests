@@ -2,6 +2,7 @@
 
 import bitemporal { BackwardReport, BitemporalMap, Period, Revision }
 import system { FakeStdout }
+import ./helpers { Salaries }
 
 fn run_back_pay<E>(
   edit salaries: BitemporalMap<Text, Int, Int, Int>,
@@ -30,7 +31,7 @@ test "the pay run that's tested here is README.md's, word for word" {
   expect this_file.contains(example.cut_bytes("```").0)
 }
 
-type Office { salaries: BitemporalMap<Text, Int, Int, Int>, last_paid: Int? = none }
+type Office { salaries: Salaries, last_paid: Int? = none }
 data BankIsDown {}
 
 // Makes a run with months 1 to 4 paid, and returns what it lists. Paying fails unless `is_paid`.
@@ -46,7 +47,7 @@ fn Office.run(edit self, now: Int, is_paid: Bool) -> List<Text> {
 }
 
 fn with_unpaid_raise() -> Office {
-  var office = Office { salaries: BitemporalMap.new() }
+  var office = Office { salaries: Salaries.new() }
   office.salaries.set("Ann", 5000, Period.starting(1), recorded: 10)
   _ = office.run(15, is_paid: true)
   office.salaries.set("Ann", 5500, Period.starting(3), recorded: 20)
@@ -92,7 +93,7 @@ test "a run that was never paid can't be paid after a later one has listed its c
 }
 
 test "a backdated cut and unpaid leave are owed as negative amounts" {
-  var office = Office { salaries: BitemporalMap.new() }
+  var office = Office { salaries: Salaries.new() }
   office.salaries.set("Ann", 5000, Period.starting(1), recorded: 10)
   _ = office.run(15, is_paid: true)
   office.salaries.set("Ann", 4800, Period.starting(2), recorded: 20)
@@ -136,7 +137,7 @@ fn pay_out(edit received: Map<(Text, Int), Int>, lines: [Text]) {
 }
 
 test "paid runs add up to what's due, and every try of a run lists the same" (events: List<Event>) {
-  var office = Office { salaries: BitemporalMap.new() }, paid_at = 0
+  var office = Office { salaries: Salaries.new() }, paid_at = 0
   var received = Map<(Text, Int), Int>(), tries = Map<Int, List<Text>>()
   for event in events {
     match event {

@@ -1,11 +1,11 @@
 // Worked cases of reporting what changed between two recording moments.
 
-import bitemporal { BackwardReport, BitemporalMap, Change, LateWrite, Period, Revision, Side }
+import bitemporal { BackwardReport, BitemporalMap, Change, LateWrite, Period }
 import time { Date }
+import ./helpers { Salaries, january, report_lines }
 
-type Salaries = BitemporalMap<Text, Int, Int, Int>
-
-fn office() -> Salaries {
+// Ann's pay is corrected at moments 20, 30 and 40, and Cy covers her leave. Bob's never changes.
+fn with_corrections() -> Salaries {
   var salaries = Salaries.new()
   salaries.set("Ann", 5000, Period.starting(1), recorded: 10)
   salaries.set("Bob", 4000, Period.starting(1), recorded: 10)
@@ -20,18 +20,6 @@ fn office() -> Salaries {
   salaries
 }
 
-fn side_text(side: Side<Int, Int>) -> Text {
-  value = side.value.map(value => "{value}") else "no value"
-  recorded = side.recorded.map(recorded => "{recorded}") else "no write"
-  "{value} ({recorded})"
-}
-
-fn lines(report: [Revision<Text, Int, Int, Int>]) -> List<Text> {
-  report.map(entry => {
-    "{entry.key}, {entry.period}, {side_text(entry.before)} to {side_text(entry.after)}"
-  })
-}
-
 const ann_from_10_to_40: List<Text> = [
   "Ann, from 2 until 5, 5000 (10) to 5200 (40)",
   "Ann, from 5 until 7, 5000 (10) to 5500 (20)",
@@ -40,14 +28,14 @@ const ann_from_10_to_40: List<Text> = [
 ]
 
 test "one key's report has what changed for that key" {
-  salaries = office()
-  expect lines(salaries.revisions_of("Ann", since: 10, known_at: 40)) == ann_from_10_to_40
+  salaries = with_corrections()
+  expect report_lines(salaries.revisions_of("Ann", since: 10, known_at: 40)) == ann_from_10_to_40
   expect salaries.revisions_of(each("Bob", "Dee"), since: 10, known_at: 40).is_empty()
 }
 
 test "one key's report is cut to a period" {
-  salaries = office()
-  expect lines(salaries.revisions_of("Ann", since: 10, within: Period.between(4, 6))) == [
+  salaries = with_corrections()
+  expect report_lines(salaries.revisions_of("Ann", since: 10, within: Period.between(4, 6))) == [
     "Ann, from 4 until 5, 5000 (10) to 5200 (40)",
     "Ann, from 5 until 6, 5000 (10) to 5500 (20)",
   ]
@@ -56,13 +44,13 @@ test "one key's report is cut to a period" {
 }
 
 test "one key's report from none starts with nothing known" {
-  salaries = office()
-  expect lines(salaries.revisions_of("Cy", since: none))
+  salaries = with_corrections()
+  expect report_lines(salaries.revisions_of("Cy", since: none))
     == ["Cy, from 7 until 8, no value (no write) to 2000 (30)"]
 }
 
 test "one key's report can't run backward, even if the key was never written" {
-  salaries = each(office(), Salaries.new())
+  salaries = each(with_corrections(), Salaries.new())
   expect salaries.revisions_of(each("Ann", "Dee"), since: 40, known_at: 30) fails BackwardReport {
     since: 40,
     known_at: 30,
@@ -79,9 +67,9 @@ test "a report reaches the very ends of both timelines" {
   var salaries = Salaries.new()
   salaries.set("Ann", 1, Period.between(first, last), recorded: first)
   salaries.set("Ann", 2, Period.starting(last), recorded: last)
-  expect lines(salaries.revisions_of("Ann", since: none, known_at: first))
+  expect report_lines(salaries.revisions_of("Ann", since: none, known_at: first))
     == ["Ann, from {first} until {last}, no value (no write) to 1 ({first})"]
-  expect lines(salaries.revisions_of("Ann", since: first, known_at: last))
+  expect report_lines(salaries.revisions_of("Ann", since: first, known_at: last))
     == ["Ann, from {last} on, no value (no write) to 2 ({last})"]
 }
 
@@ -95,9 +83,10 @@ test "a report doesn't take a value of none for a withdrawal" {
 }
 
 test "a report has the writes after its first moment, up to and including its second" {
-  salaries = office()
+  salaries = with_corrections()
   (since, known_at) = each((10, 20), (15, 25))
-  expect lines(salaries.revisions(since, known_at)) == ["Ann, from 3 on, 5000 (10) to 5500 (20)"]
+  expect report_lines(salaries.revisions(since, known_at))
+    == ["Ann, from 3 on, 5000 (10) to 5500 (20)"]
   expect salaries.revisions(since: 20, known_at: each(20, 29)).is_empty()
   expect salaries.revisions(since: each(40, 99), known_at: none).is_empty()
 }
@@ -105,30 +94,32 @@ test "a report has the writes after its first moment, up to and including its se
 const cy_is_hired: Text = "Cy, from 7 until 8, no value (no write) to 2000 (30)"
 
 test "the whole map's report is in order of key, and then of time" {
-  salaries = office()
-  expect lines(salaries.revisions(since: 10, known_at: 40)) == ann_from_10_to_40 + [cy_is_hired]
+  salaries = with_corrections()
+  expect report_lines(salaries.revisions(since: 10, known_at: 40))
+    == ann_from_10_to_40 + [cy_is_hired]
 }
 
 test "the whole map's report is cut to a period" {
-  salaries = office()
-  expect lines(salaries.revisions(since: 10, known_at: 40, within: Period.between(4, 9))) == [
-    "Ann, from 4 until 5, 5000 (10) to 5200 (40)",
-    "Ann, from 5 until 7, 5000 (10) to 5500 (20)",
-    "Ann, from 7 until 8, 5000 (10) to no value (30)",
-    "Ann, from 8 until 9, 5000 (10) to 5500 (20)",
-    cy_is_hired,
-  ]
+  salaries = with_corrections()
+  expect report_lines(salaries.revisions(since: 10, known_at: 40, within: Period.between(4, 9)))
+    == [
+      "Ann, from 4 until 5, 5000 (10) to 5200 (40)",
+      "Ann, from 5 until 7, 5000 (10) to 5500 (20)",
+      "Ann, from 7 until 8, 5000 (10) to no value (30)",
+      "Ann, from 8 until 9, 5000 (10) to 5500 (20)",
+      cy_is_hired,
+    ]
 
   expect salaries.revisions(since: 10, known_at: 40, within: Period.between(1, 2)).is_empty()
-  expect lines(salaries.revisions(since: 10, known_at: 40, within: Period.starting(8)))
+  expect report_lines(salaries.revisions(since: 10, known_at: 40, within: Period.starting(8)))
     == ["Ann, from 8 on, 5000 (10) to 5500 (20)"]
 }
 
 test "a first moment of none knew nothing" {
-  (salaries, empty) = (office(), Salaries.new())
+  (salaries, empty) = (with_corrections(), Salaries.new())
   expect salaries.revisions(since: none, known_at: 9).is_empty()
   expect empty.revisions(since: none, known_at: none).is_empty()
-  expect lines(salaries.revisions(since: none, known_at: 20)) == [
+  expect report_lines(salaries.revisions(since: none, known_at: 20)) == [
     "Ann, from 1 until 3, no value (no write) to 5000 (10)",
     "Ann, from 3 on, no value (no write) to 5500 (20)",
     "Bob, from 1 on, no value (no write) to 4000 (10)",
@@ -136,7 +127,7 @@ test "a first moment of none knew nothing" {
 }
 
 test "the whole map's report can't run backward, even if the map is empty" {
-  salaries = each(office(), Salaries.new())
+  salaries = each(with_corrections(), Salaries.new())
   expect salaries.revisions(since: 40, known_at: 30) fails BackwardReport {
     since: 40,
     known_at: 30,
@@ -144,13 +135,13 @@ test "the whole map's report can't run backward, even if the map is empty" {
 }
 
 test "a value that's written again is listed, and a stretch with no value on either side isn't" {
-  var salaries = office()
+  var salaries = with_corrections()
   salaries.set("Bob", 4000, Period.between(2, 4), recorded: 50)
   salaries.set("Bob", 4000, Period.between(4, 6), recorded: 50)
   salaries.set("Dee", 100, Period.starting(1), recorded: 50)
   salaries.withdraw("Dee", Period.starting(1), recorded: 50)
   salaries.withdraw("Ann", Period.between(6, 9), recorded: 50)
-  expect lines(salaries.revisions(since: 40, known_at: 50)) == [
+  expect report_lines(salaries.revisions(since: 40, known_at: 50)) == [
     "Ann, from 6 until 7, 5500 (20) to no value (50)",
     "Ann, from 8 until 9, 5500 (20) to no value (50)",
     "Bob, from 2 until 4, 4000 (10) to 4000 (50)",
@@ -172,8 +163,8 @@ test "one new write gets an entry for each old write that it covers, and for eac
     "Ann, from 7 on, no value (no write) to 5500 (20)",
   ]
 
-  expect lines(salaries.revisions_of("Ann", since: 10, known_at: 20)) == expected
-  expect lines(salaries.revisions(since: 10, known_at: 20)) == expected
+  expect report_lines(salaries.revisions_of("Ann", since: 10, known_at: 20)) == expected
+  expect report_lines(salaries.revisions(since: 10, known_at: 20)) == expected
 }
 
 // The first report has more writes between its moments than the map has keys, and the second
@@ -189,36 +180,35 @@ test "a report within a period has just the keys that changed there, between its
   salaries.set("Ann", 5000, Period.starting(3), recorded: 25)
   salaries.set("Bob", 4100, Period.starting(1), recorded: 30)
   within = Period.between(2, 4)
-  expect lines(salaries.revisions(since: 10, known_at: 25, within)) == [
+  expect report_lines(salaries.revisions(since: 10, known_at: 25, within)) == [
     "Ann, from 3 until 4, no value (no write) to 5000 (25)",
     "Cy, from 2 until 3, no value (no write) to 2 (21)",
     "Cy, from 3 until 4, no value (no write) to 3 (22)",
   ]
 
-  expect lines(salaries.revisions(since: 21, known_at: 25, within)) == [
+  expect report_lines(salaries.revisions(since: 21, known_at: 25, within)) == [
     "Ann, from 3 until 4, no value (no write) to 5000 (25)",
     "Cy, from 3 until 4, no value (no write) to 3 (22)",
   ]
 }
 
 test "a report up to a closed moment stays the same, and the next one has what came after" {
-  var salaries = office()
+  var salaries = with_corrections()
   salaries.close_through(45)
   closed: List<Text> = [
     "Ann, from 2 until 3, 5000 (10) to 5200 (40)",
     "Ann, from 3 until 5, 5500 (20) to 5200 (40)",
   ]
 
-  expect lines(salaries.revisions(since: 30, known_at: 45)) == closed
+  expect report_lines(salaries.revisions(since: 30, known_at: 45)) == closed
   expect salaries.set("Bob", 1, Period.starting(1), recorded: 45) fails LateWrite { .. }
   salaries.set("Ann", 5500, Period.between(7, 8), recorded: 46)
-  expect lines(salaries.revisions(since: 30, known_at: 45)) == closed
-  expect lines(salaries.revisions(since: 45)) == ["Ann, from 7 until 8, no value (30) to 5500 (46)"]
+  expect report_lines(salaries.revisions(since: 30, known_at: 45)) == closed
+  expect report_lines(salaries.revisions(since: 45))
+    == ["Ann, from 7 until 8, no value (30) to 5500 (46)"]
 }
 
 unique type Reading { millimeters: F64 }
-
-fn january(day: Int) -> Date { Date { year: 2027, month: 1, day } }
 
 test "a report lends values that can't be copied or compared" {
   var rain = BitemporalMap<Text, Reading, Date, Date>.new()

@@ -1,11 +1,13 @@
 // Worked cases of taking back a key's last write.
 
-import bitemporal { BitemporalMap, Change, LateWrite, Period, Side, Write }
+import bitemporal { BitemporalMap, Change, LateWrite, Period, Write }
 import time { Date }
+import ./helpers {
+  Salaries, january, report_lines, timeline_lines, with_backdated_raise, write_text,
+}
 
-type Salaries = BitemporalMap<Text, Int, Int, Int>
-
-fn office() -> Salaries {
+// The latest write is Ann's unpaid leave, at moment 30.
+fn with_leave() -> Salaries {
   var salaries = Salaries.new()
   salaries.set("Ann", 5000, Period.starting(1), recorded: 10)
   salaries.set("Bob", 4000, Period.starting(1), recorded: 10)
@@ -14,35 +16,18 @@ fn office() -> Salaries {
   salaries
 }
 
-fn write_text(write: Write<Int, Int, Int>) -> Text {
-  value = write.value.map(value => "{value}") else "no value"
-  "{value}, {write.period} ({write.recorded})"
-}
-
-fn side_text(side: Side<Int, Int>) -> Text {
-  value = side.value.map(value => "{value}") else "no value"
-  recorded = side.recorded.map(recorded => "{recorded}") else "no write"
-  "{value} ({recorded})"
-}
-
 fn report_from(salaries: Salaries, since: Int?) -> List<Text> {
-  salaries.revisions(since).map(entry => {
-    "{entry.key}, {entry.period}, {side_text(entry.before)} to {side_text(entry.after)}"
-  })
-}
-
-fn story(salaries: Salaries, key: Str) -> List<Text> {
-  salaries.timeline(key).map(segment => "{segment.value}, {segment.period} ({segment.recorded})")
+  report_lines(salaries.revisions(since))
 }
 
 test "a slip is taken back, and entered again" {
-  var salaries = office()
+  var salaries = with_leave()
   salaries.set("Ann", 52000, Period.starting(2), recorded: 40)
   expect write_text(salaries.take_back("Ann")) == "52000, from 2 on (40)"
   expect salaries.corrections("Ann", at: 7).map(write => write_text(write))
     == ["5000, from 1 on (10)", "6000, from 6 on (20)"]
   expect report_from(salaries, 30).is_empty()
-  expect story(salaries, "Ann")
+  expect timeline_lines(salaries.timeline("Ann"))
     == ["5000, from 1 until 6 (10)", "6000, from 6 until 8 (20)", "6000, from 9 on (20)"]
 
   expect salaries.latest_recorded == 40
@@ -57,7 +42,7 @@ test "a slip is taken back, and entered again" {
 }
 
 test "the last of a key's writes is the one that would go, even if another clerk made it" {
-  var salaries = each(Salaries.new(), office())
+  var salaries = each(Salaries.new(), with_leave())
   salaries.set("Ann", 52000, Period.starting(2), recorded: 40)
   salaries.set("Ann", 6000, Period.starting(9), recorded: 40)
   before = report_from(salaries, none)
@@ -69,7 +54,7 @@ test "the last of a key's writes is the one that would go, even if another clerk
 }
 
 test "a withdrawal is taken back from under another key's write" {
-  var salaries = office()
+  var salaries = with_leave()
   salaries.withdraw("Bob", Period.starting(3), recorded: 40)
   salaries.set("Ann", 7000, Period.starting(12), recorded: 40)
   expect write_text(salaries.take_back("Bob")) == "no value, from 3 on (40)"
@@ -78,7 +63,7 @@ test "a withdrawal is taken back from under another key's write" {
 }
 
 test "a batch is taken back a change at a time, until its key is gone" {
-  var salaries = office()
+  var salaries = with_leave()
   hires: List<Change<Text, Int, Int>> = [
     Change { key: "Cy", value: 2000, period: Period.starting(1) },
     Change { key: "Dee", value: 1000, period: Period.starting(1) },
@@ -87,7 +72,7 @@ test "a batch is taken back a change at a time, until its key is gone" {
 
   salaries.write_all(hires, recorded: 40)
   expect salaries.take_back("Cy").value == 2500
-  expect story(salaries, "Cy") == ["2000, from 1 on (40)"]
+  expect timeline_lines(salaries.timeline("Cy")) == ["2000, from 1 on (40)"]
   expect salaries.take_back("Cy").value == 2000
   expect salaries.keys() == ["Ann", "Bob", "Dee"]
   expect salaries.take_back(each("Cy", "Eve")) fails :no_writes
@@ -112,8 +97,6 @@ test "a write that ends a long run of the index leaves nothing in it" {
 
 unique type Reading { degrees: F64 }
 
-fn january(day: Int) -> Date { Date { year: 2027, month: 1, day } }
-
 test "a value that can't be copied is handed back, and can go to another key" {
   var readings = BitemporalMap<Text, Reading, Date, Date>.new()
   (days, day) = (Period.between(january(1), january(4)), Period.between(january(2), january(3)))
@@ -135,35 +118,35 @@ fn refusal(edit salaries: Salaries, key: Str) -> Text? {
 }
 
 test "a key with no writes is refused in plain words" {
-  var salaries = each(Salaries.new(), office())
+  var salaries = each(Salaries.new(), with_leave())
   expect refusal(edit salaries, "Eve") == "the key has no write to take back"
 }
 
 test "a write at a closed moment can't be taken back" {
-  var salaries = office()
+  var salaries = with_leave()
   closed = each(30, 35)
   salaries.close_through(closed)
   expect refusal(edit salaries, "Ann")
     == "a write recorded at 30 can't be taken back, since the map is closed through {closed}"
-  expect report_from(salaries, none) == report_from(office(), none)
+  expect report_from(salaries, none) == report_from(with_leave(), none)
 }
 
 test "a write after the closed moment can" {
-  var salaries = office()
+  var salaries = with_leave()
   salaries.close_through(29)
   expect write_text(salaries.take_back("Ann")) == "no value, from 8 until 9 (30)"
   expect salaries.latest_closed == 29 and salaries.latest_recorded == 30
 }
 
 test "a write can't be taken back once any key has had a later one" {
-  var salaries = office()
+  var salaries = with_leave()
   expect refusal(edit salaries, "Bob")
     == "a write recorded at 10 can't be taken back, since one was recorded at 30"
-  expect report_from(salaries, none) == report_from(office(), none)
+  expect report_from(salaries, none) == report_from(with_leave(), none)
 }
 
 test "taking back the latest write doesn't reopen the moments before it" {
-  var salaries = office()
+  var salaries = with_leave()
   _ = salaries.take_back("Ann")
   expect salaries.take_back("Ann") fails :too_late(late)
     and late == LateWrite { recorded: 20, latest: 30 }
@@ -190,9 +173,7 @@ test "an empty batch at a later moment doesn't stop a write from being taken bac
 }
 
 test "a map and its copy are closed, written and taken back from separately" {
-  var original = Salaries.new()
-  original.set("Ann", 5000, Period.starting(1), recorded: 10)
-  original.set("Ann", 5500, Period.starting(3), recorded: 20)
+  var original = with_backdated_raise()
   var draft = copy original
   original.close_through(25)
   expect write_text(draft.take_back("Ann")) == "5500, from 3 on (20)"
