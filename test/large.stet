@@ -3,48 +3,50 @@
 
 import bitemporal { BitemporalMap, Change, Period }
 import random
+import ./timing { Job, TooSlow, WrongAnswer }
 
 type Numbers = BitemporalMap<Int, Int, Int, Int>
 
 const size = 1_000_000
 const report_count = 10_000
 
-data WrongAnswer { job: Text }
-data TooSlow { job: Text, done: Int }
-
-fn timed<E>(job: Str, work: fn() -> Bool fails E) fails E | WrongAnswer {
-  start = Clock.monotonic()
-  if not work() { fail WrongAnswer { job } }
-  Console.print("{job}: {(Clock.monotonic() - start).ms()} ms")
+fn timed<E>(title: Str, is_right: fn() -> Bool fails E) fails E | WrongAnswer {
+  var job = Job.new(title)
+  answer = job.time(is_right)
+  job.check_answer(answer, true)
+  job.print()
 }
 
 // Lookups that scanned would take hours, so this gives up if they're some 20 times slower than
-// usual.
-fn timed_lookups(job: Str, is_right: fn() -> Bool) {
-  start = Clock.monotonic()
-  timed(job, () => {
-    for done in 0..size {
-      if not is_right() { return false }
-      if done % 1024 == 0 and Clock.monotonic() - start > 10s + 200us * done {
-        fail TooSlow { job, done }
+// usual. They're timed a thousand at once, since one is too quick for the clock.
+fn timed_lookups(title: Str, is_right: fn() -> Bool) {
+  var job = Job.new(title)
+  for done in 1000..=size by 1000 {
+    answer = job.time(() => {
+      for _ in 0..1000 {
+        if not is_right() { return false }
       }
-    }
 
-    true
-  })
+      true
+    })
+
+    job.check_answer(answer, true)
+    job.check_time(10s + 200us * done, done)
+  }
+
+  job.print()
 }
 
 // Small reports that went through the whole map would take many minutes.
-fn timed_reports<E>(job: Str, is_right: fn(Int) -> Bool fails E) fails E | WrongAnswer | TooSlow {
-  start = Clock.monotonic()
-  timed(job, () => {
-    for done in 0..report_count {
-      if not is_right(done) { return false }
-      if Clock.monotonic() - start >= 10s { fail TooSlow { job, done } }
-    }
+fn timed_reports<E>(title: Str, is_right: fn(Int) -> Bool fails E) fails E | WrongAnswer | TooSlow {
+  var job = Job.new(title)
+  for done in 0..report_count {
+    answer = job.time(() => is_right(done))
+    job.check_answer(answer, true)
+    job.check_time(10s, done)
+  }
 
-    true
-  })
+  job.print()
 }
 
 // Write n goes to one key, at moment n, and covers only the time `time_of(n)`.

@@ -3,13 +3,11 @@
 
 import bitemporal { BitemporalMap, Period }
 import ./texts { change_text }
+import ./timing { Job }
 
 type Numbers = BitemporalMap<Int, Int, Int, Int>
 
 const sensor = 0
-
-data WrongAnswer { job: Text, lines: List<Text> }
-data TooSlow { job: Text, done: Int }
 
 fn new_reading(time: Int, n: Int) -> Text {
   "from {time} until {time + 1}, no value (no write) to {n} ({n})"
@@ -20,24 +18,20 @@ data Question { since: Int?, within: Period<Int>, lines: List<Text> }
 // The reports have to take under a second together.
 fn ask(map: Numbers, title: Str, questions: [Question]) {
   for is_whole_map in [false, true] {
-    job = "{title}, of {if is_whole_map { "the whole map" } else { "one key" }}"
-    var spent = 0s
+    var job = Job.new("{title}, of {if is_whole_map { "the whole map" } else { "one key" }}")
     for done, question in questions {
       Question { since, within, .. } = question
-      start = Clock.monotonic()
-      report = if is_whole_map {
+      report = job.time(() => if is_whole_map {
         map.revisions(since, known_at: none, within)
       } else {
         map.revisions_of(sensor, since, known_at: none, within)
-      }
+      })
 
-      spent += Clock.monotonic() - start
-      lines = report.map(entry => change_text(entry))
-      if lines != question.lines { fail WrongAnswer { job, lines } }
-      if spent >= 1s { fail TooSlow { job, done } }
+      job.check_answer(report.map(entry => change_text(entry)), question.lines)
+      job.check_time(1s, done)
     }
 
-    Console.print("{job}: {spent.micros()} µs")
+    job.print()
   }
 }
 
