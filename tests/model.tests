@@ -1,63 +1,29 @@
 // Compares the package with one plain list of writes, which each query scans from the start.
 
-import bitemporal { BackwardReport, BitemporalMap, Change, LateWrite, Period, Revision, Write }
+import bitemporal { BackwardReport, BitemporalMap, LateWrite }
 import random
-import time { Date }
 import ./model/plain { Edit, Model, Question, Row, plain_timeline }
+import ./model/types {
+  Told, Types, fact_of_segment, fact_of_write, numbers, owners, text_and_dates, told_by,
+}
 
-// A map beside its model. The four functions turn the model's numbers into the map's types, and
-// those for keys and times keep their order.
+// A map beside its model.
 type Trial<K: Key + Ordered + Copy + Owned, Value: Equal + Copy + Owned, Time: Key + Ordered + Copy + Owned, Known: Key + Ordered + Copy + Owned> {
-  key_of: fn(Int) -> K,
-  value_of: fn(Int) -> Value,
-  time_of: fn(Int) -> Time,
-  known_of: fn(Int) -> Known,
+  types: Types<K, Value, Time, Known>,
   map: BitemporalMap<K, Value, Time, Known>,
-  model: Model = Model {},
+  model: Model,
 }
 
-fn same(n: Int) -> Int { n }
-fn text_of(n: Int) -> Text { "no. {(n + 10_000).zero_pad(5)}" }
-fn pair_of(n: Int) -> (Int, Text) { (n.floor_div(3), "a".repeat(n.floor_mod(3))) }
-fn moment_of(n: Int) -> Moment { Moment.from_ms(n) }
-fn readings_of(n: Int) -> List<F64> { List.filled(n % 3, 0.5) + [F64(n)] }
-
-// The year and the month roll over within a few ticks.
-fn date_of(n: Int) -> Date {
-  Date { year: 2000 + n.floor_div(4), month: 1 + n.floor_mod(4) / 2, day: 1 + n.floor_mod(2) }
-}
-
-fn with_numbers() -> Trial<Int, Int, Int, Int> {
-  Trial { key_of: same, value_of: same, time_of: same, known_of: same, map: BitemporalMap.new() }
-}
-
-fn with_dates() -> Trial<Text, Text, Date, Moment> {
-  Trial {
-    key_of: text_of,
-    value_of: text_of,
-    time_of: date_of,
-    known_of: moment_of,
-    map: BitemporalMap.new(),
-  }
-}
-
-// Here the keys, the values and both kinds of time all own memory.
-fn with_owners() -> Trial<(Int, Text), List<F64>, Text, (Int, Text)> {
-  Trial {
-    key_of: pair_of,
-    value_of: readings_of,
-    time_of: text_of,
-    known_of: pair_of,
-    map: BitemporalMap.new(),
-  }
+fn Trial.new(take types: Types<K, Value, Time, Known>) -> Trial<K, Value, Time, Known> {
+  Trial { types, map: BitemporalMap.new(), model: Model {} }
 }
 
 // Makes the same call on both, and expects the map to refuse it just when it's late.
 fn Trial.call(edit self, edits: [Edit], recorded: Int, is_batch: Bool) {
   if @model.obstacle(recorded) is some((latest, is_closed)) {
     expect @send(edits, recorded, is_batch) fails LateWrite(late)
-      and late.recorded == @known_of(recorded)
-      and late.latest == @known_of(latest)
+      and late.recorded == @types.known_of(recorded)
+      and late.latest == @types.known_of(latest)
       and late.is_closed == is_closed
   } else {
     @send(edits, recorded, is_batch)
@@ -73,15 +39,20 @@ fn Trial.call(edit self, edits: [Edit], recorded: Int, is_batch: Bool) {
 
 // Expects the key's last row back, unless there's none or what its moment knew is final.
 fn Trial.take_back(edit self, number: Int) {
-  key = @key_of(number)
+  key = @types.key_of(number)
   if @model.rows.find_last_where(row => row.key == number) is some(position) {
     recorded = @model.rows[position].recorded
     if @model.obstacle(recorded) is some((latest, is_closed)) {
-      refusal = LateWrite { recorded: @known_of(recorded), latest: @known_of(latest), is_closed }
+      refusal = LateWrite {
+        recorded: @types.known_of(recorded),
+        latest: @types.known_of(latest),
+        is_closed,
+      }
+
       expect @map.take_back(key) fails :too_late(late) and late == refusal
     } else {
       (write, row) = (@map.take_back(key), @model.rows.remove(position))
-      expect [fact_of(write)] == @facts([row])
+      expect [fact_of_write(write)] == @types.facts([row])
     }
   } else {
     expect @map.take_back(key) fails :no_writes
@@ -91,24 +62,19 @@ fn Trial.take_back(edit self, number: Int) {
 }
 
 fn Trial.close_through(edit self, moment: Int) {
-  @map.close_through(@known_of(moment))
+  @map.close_through(@types.known_of(moment))
   @model.closings.push(moment)
   @compare_latest()
 }
 
 fn Trial.compare_latest(self) {
-  expect @map.latest_recorded == @moment(@model.moments.last())
-  expect @map.latest_closed == @moment(@model.closings.max())
+  expect @map.latest_recorded == @types.moment(@model.moments.last())
+  expect @map.latest_closed == @types.moment(@model.closings.max())
 }
 
 fn Trial.send(edit self, edits: [Edit], recorded: Int, is_batch: Bool) {
-  moment = @known_of(recorded)
-  changes = edits.map(made => Change {
-    key: @key_of(made.key),
-    value: made.value.map(value => @value_of(value)),
-    period: @period(made.start, made.end),
-  })
-
+  moment = @types.known_of(recorded)
+  changes = edits.map(made => @types.change(made))
   if is_batch { return @map.write_all(changes, moment) }
 
   [change] = changes else panic("only a batch has more or less than one change")
@@ -118,124 +84,58 @@ fn Trial.send(edit self, edits: [Edit], recorded: Int, is_batch: Bool) {
   }
 }
 
-fn Trial.moment(self, known_at: Int?) -> Known? { known_at.map(n => @known_of(n)) }
-
-fn Trial.period(self, start: Int, end: Int?) -> Period<Time> {
-  bound = end else return Period.starting(@time_of(start))
-  Period.between(@time_of(start), @time_of(bound))
-}
-
-// What a write or a segment says, in the map's types.
-data Fact<Value: Owned, Time: Owned, Known: Owned> {
-  value: Value?,
-  start: Time,
-  end: Time?,
-  recorded: Known,
-}
-
-fn Trial.facts(self, rows: [Row]) -> List<Fact<Value, Time, Known>> {
-  rows.map(row => Fact {
-    value: row.value.map(value => @value_of(value)),
-    start: @time_of(row.start),
-    end: row.end.map(end => @time_of(end)),
-    recorded: @known_of(row.recorded),
-  })
-}
-
-fn fact_of<Value: Copy + Owned, Time: Key + Ordered + Copy + Owned, Known: Key + Ordered + Copy + Owned>(
-  made: Write<Value, Time, Known>,
-) -> Fact<Value, Time, Known> {
-  Fact {
-    value: made.value,
-    start: made.period.start,
-    end: made.period.end,
-    recorded: made.recorded,
-  }
-}
-
 // Tries every query about one key, at each time from just before 0 to `horizon`.
 fn Trial.compare_key(self, number: Int, known_at: Int?, horizon: Int) {
-  (key, moment) = (@key_of(number), @moment(known_at))
+  (key, moment) = (@types.key_of(number), @types.moment(known_at))
   known = @model.known(number, known_at)
-  expect @map.writes(key, moment).map(made => fact_of(made)) == @facts(known)
+  expect @map.writes(key, moment).map(made => fact_of_write(made)) == @types.facts(known)
   for at in -1..=horizon {
-    covering = @facts(known.filter(row => row.covers(at)))
+    covering = @types.facts(known.filter(row => row.covers(at)))
     value = if covering.last() is some(last) { last.value } else { none }
-    expect @map.get(key, @time_of(at), moment) == value
-    expect @map.corrections(key, @time_of(at), moment).map(made => fact_of(made)) == covering
+    expect @map.get(key, @types.time_of(at), moment) == value
+    expect @map.corrections(key, @types.time_of(at), moment).map(made => fact_of_write(made))
+      == covering
   }
 
-  timeline = @map.timeline(key, moment).map(segment => {
-    Period { start, end } = segment.period
-    Fact<Value, Time, Known> { value: some(segment.value), start, end, recorded: segment.recorded }
-  })
-
-  expect timeline == @facts(plain_timeline(known, horizon))
+  timeline = @map.timeline(key, moment).map(segment => fact_of_segment(segment))
+  expect timeline == @types.facts(plain_timeline(known, horizon))
 }
 
 // Tries every query, given that all the keys are below `key_count`.
 fn Trial.compare_all(self, key_count: Int, known_at: Int?) {
-  (keys, moment) = (List.filled_by(key_count, key => key), @moment(known_at))
+  (keys, moment) = (List.filled_by(key_count, key => key), @types.moment(known_at))
   for key in keys { @compare_key(key, known_at, 10) }
   known = keys.map(key => @model.known(key, known_at))
-  expect @map.keys(moment) == keys.filter(key => not known[key].is_empty()).map(key => @key_of(key))
+  expect @map.keys(moment)
+    == keys.filter(key => not known[key].is_empty()).map(key => @types.key_of(key))
   for at in -1..=10 {
     held = keys.filter_map(key => {
       last = try known[key].last_where(row => row.covers(at))
-      (@key_of(key), @value_of(try last.value))
+      (@types.key_of(key), @types.value_of(try last.value))
     })
 
     snapshot: List<(K, Value)> =
-      @map.snapshot(@time_of(at), moment).map(((key, value)) => (key, copy value))
+      @map.snapshot(@types.time_of(at), moment).map(((key, value)) => (key, copy value))
     expect snapshot == held
   }
 }
 
-// What an entry of a report says, in the map's types. Each side is a value and a moment.
-data Told<K: Owned, Value: Owned, Time: Key + Ordered + Copy + Owned, Known: Owned> {
-  key: K,
-  period: Period<Time>,
-  before: (Value?, Known?),
-  after: (Value?, Known?),
-}
-
-fn told_by<K: Key + Ordered + Copy + Owned, Value: Copy + Owned, Time: Key + Ordered + Copy + Owned, Known: Key + Ordered + Copy + Owned>(
-  report: [Revision<K, Value, Time, Known>],
-) -> List<Told<K, Value, Time, Known>> {
-  report.map(entry => Told<K, Value, Time, Known> {
-    key: entry.key,
-    period: entry.period,
-    before: (entry.before.value.map(value => copy value), entry.before.recorded),
-    after: (entry.after.value.map(value => copy value), entry.after.recorded),
-  })
-}
-
-fn Trial.side(self, row: Row?) -> (Value?, Known?) {
-  (row?.value.map(value => @value_of(value)), @moment(row?.recorded))
-}
-
 // Tries each key's report and the whole map's, given that all the keys are below `key_count`.
 fn Trial.compare_reports(self, key_count: Int, question: Question, horizon: Int) {
-  (since, known_at) = (@moment(question.since), @moment(question.known_at))
-  within = question.within.map(((start, end)) => @period(start, end))
+  (since, known_at) = (@types.moment(question.since), @types.moment(question.known_at))
+  within = question.within.map(((start, end)) => @types.period(start, end))
   if question.since is some(first) and question.known_at is some(second) and first > second {
-    refusal = BackwardReport { since: @known_of(first), known_at: @known_of(second) }
+    refusal = BackwardReport { since: @types.known_of(first), known_at: @types.known_of(second) }
     expect @map.revisions(since, known_at, within) fails BackwardReport(e) and e == refusal
-    expect @map.revisions_of(@key_of(0), since, known_at, within) fails BackwardReport(e)
+    expect @map.revisions_of(@types.key_of(0), since, known_at, within) fails BackwardReport(e)
       and e == refusal
     return
   }
 
   var whole = List<Told<K, Value, Time, Known>>()
   for key in 0..key_count {
-    expected = @model.report(key, question, horizon).map(entry => Told {
-      key: @key_of(entry.key),
-      period: @period(entry.start, entry.end),
-      before: @side(entry.before),
-      after: @side(entry.after),
-    })
-
-    expect told_by(@map.revisions_of(@key_of(key), since, known_at, within)) == expected
+    expected = @types.told(@model.report(key, question, horizon))
+    expect told_by(@map.revisions_of(@types.key_of(key), since, known_at, within)) == expected
     whole.append(expected)
   }
 
@@ -307,19 +207,19 @@ fn Trial.try_steps(take self, steps: [Step]) {
 }
 
 test "every query agrees with a scan, at every moment" (steps: List<Step>) {
-  with_numbers().try_steps(steps)
+  Trial.new(numbers()).try_steps(steps)
 }
 
 test "so it does on a map that's never closed" (steps: List<Step>) {
-  with_numbers().try_steps(steps.filter(step => step.call is not :close(_)))
+  Trial.new(numbers()).try_steps(steps.filter(step => step.call is not :close(_)))
 }
 
 test "so it does with text keys, dates and moments" (steps: List<Step>) {
-  with_dates().try_steps(steps)
+  Trial.new(text_and_dates()).try_steps(steps)
 }
 
 test "so it does when all four types own memory" (steps: List<Step>) {
-  with_owners().try_steps(steps)
+  Trial.new(owners()).try_steps(steps)
 }
 
 // Generated lists are short. Here the longest period sets how much of the past stays in view.
@@ -356,11 +256,14 @@ fn Trial.try_long_history(take self, longest: Int) {
   @compare_reports_within(1, since: none, known_at: none, horizon, edit rng)
 }
 
-test "a long history agrees with a scan" { with_numbers().try_long_history(each(1, 6, 150)) }
-test "a long history of dates agrees with a scan" { with_dates().try_long_history(6) }
+test "a long history agrees with a scan" { Trial.new(numbers()).try_long_history(each(1, 6, 150)) }
+
+test "a long history of dates agrees with a scan" {
+  Trial.new(text_and_dates()).try_long_history(6)
+}
 
 test "a long history of types that own memory agrees with a scan" {
-  with_owners().try_long_history(6)
+  Trial.new(owners()).try_long_history(6)
 }
 
 // At each moment, some writes are made and taken back in any order. So keys come and go, and the
@@ -389,13 +292,13 @@ fn Trial.try_slips(take self, key_count: Int) {
   }
 }
 
-test "many slips leave no trace" { with_numbers().try_slips(each(2, 5, 25)) }
-test "nor do they when all four types own memory" { with_owners().try_slips(12) }
+test "many slips leave no trace" { Trial.new(numbers()).try_slips(each(2, 5, 25)) }
+test "nor do they when all four types own memory" { Trial.new(owners()).try_slips(12) }
 
 // The keys are kept in blocks of up to 512, so it takes this many to split some.
 test "a map with many keys agrees with a scan" {
   key_count = 1200
-  var trial = with_dates(), rng = random.new(1)
+  var trial = Trial.new(text_and_dates()), rng = random.new(1)
   for now in 0..2000 {
     start = rng.below(6)
     value: Int? = if rng.below(6) == 0 { none } else { now }
@@ -410,7 +313,7 @@ test "a map with many keys agrees with a scan" {
 
 test "a map that loses most of its keys, and gains others, agrees with a scan" {
   key_count = 1500
-  var trial = with_dates(), rng = random.new(2)
+  var trial = Trial.new(text_and_dates()), rng = random.new(2)
   for now in 0..2 {
     var keys = List.filled_by(key_count, key => key)
     rng.shuffle(edit keys)
