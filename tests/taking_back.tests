@@ -131,7 +131,7 @@ test "a write at a closed moment can't be taken back" {
   expect report_from(salaries, none) == report_from(with_leave(), none)
 }
 
-test "a write after the closed moment can" {
+test "a write after the closed moment can be taken back" {
   var salaries = with_leave()
   salaries.close_through(29)
   expect write_text(salaries.take_back("Ann")) == "no value, from 8 until 9 (30)"
