@@ -1,138 +1,46 @@
 # bitemporal
-A map that remembers both when each value applied and when that became known. You can correct the past, as with a backdated raise or a revised sensor reading, and still ask what was believed at any earlier moment.
+This Stet package is a map that remembers both when each value applied and when that became known. You can correct the past, and still ask what was believed at any earlier moment. A payroll system would use it for backdated raises, and a weather archive for revised sensor readings.
 
-Add it to a Stet program with `stet add DIR scope/bitemporal`, where DIR is this folder.
+The map has two timelines. A *time* says when a value applies, and a *moment* says when a write was recorded. A *write* sets or withdraws one key's value over a period of time. It never changes what an earlier moment knew.
+
+Start with the example, and read the [warnings](#warnings) before you rely on it. After those come [the calls](#the-calls), their [costs](#costs), [what's proved](#whats-proved) and [what's only tested](#whats-only-tested). To change the package itself, see AGENTS.md.
+
+## Paying a backdated raise
+Make a program and add the package to it, where DIR is the path of this folder.
+
+```sh
+stet new payroll tool empty
+cd payroll
+stet add DIR scope/bitemporal
+```
+
+Put this in src/main.stet, and run it with `stet run`. Its times are months, and its moments are plain numbers.
 
 ```stet
-import scope/bitemporal { BitemporalMap, Period }
+import scope/bitemporal { BackwardReport, BitemporalMap, Period, Revision }
+
+// The types are the key, the value, the time and the moment.
+type Salaries = BitemporalMap<Text, Int, Int, Int>
 
 fn main() {
-  // The types are the key, the value, when a value applies, and when it's recorded.
-  var salaries = BitemporalMap<Text, Int, Int, Int>.new()
+  var salaries = Salaries.new(), last_paid: Int? = none
+  months = Period.between(1, 5)  // These are months 1 to 4.
+
+  // Ann is hired from month 1, and the run at moment 15 pays her.
   salaries.set("Ann", 5000, Period.starting(1), recorded: 10)
-  salaries.set("Ann", 5500, Period.starting(3), recorded: 20)  // A raise, backdated to month 3.
-  salaries.close_through(25)  // What was known at 25, or earlier, is now final.
-  salaries.withdraw("Ann", Period.between(7, 8), recorded: 30)
+  run_back_pay(edit salaries, edit last_paid, now: 15, months, _ => Console.print("Paid."))
 
-  if salaries.get("Ann", at: 4, known_at: 15) is some(paid) { Console.print("paid {paid}") }
-  if salaries.get("Ann", at: 4) is some(due) { Console.print("due {due}") }
-  for segment in salaries.timeline("Ann") { Console.print("{segment.value} {segment.period}") }
+  // At moment 20 she gets a raise that's backdated to month 3. The next run finds the back pay.
+  salaries.set("Ann", 5500, Period.starting(3), recorded: 20)
+  run_back_pay(edit salaries, edit last_paid, now: 25, months, _ => Console.print("Paid."))
+
+  // The map still knows what was believed at 15.
+  if salaries.get("Ann", at: 4, known_at: 15) is some(was) { Console.print("Month 4 was {was}.") }
+  if salaries.get("Ann", at: 4) is some(due) { Console.print("Month 4 is now {due}.") }
 }
-```
-```text
-paid 5000
-due 5500
-5000 from 1 until 3
-5500 from 3 until 7
-5500 from 8 on
-```
 
-demo/main.stet is a longer one, with real dates. Build it with `stet build demo/main.stet -o tmp/demo`.
-
-Values can be of any type that owns its data, and queries lend them without copying. Keys and both kinds of time can be any ordered type that could be a Map's key, such as Int, Text, Date, Moment or a tuple. That leaves out floats, since NaN has no place in an order.
-
-## Writing
-| Call | What it does |
-|-|-|
-| `Period.between(start, end)` | Includes `start` and not `end`. It fails with `EmptyPeriod` unless `start < end`. |
-| `Period.starting(start)` | Has no end. |
-| `set(key, value, period, recorded)` | Gives the key a value over the period. |
-| `withdraw(key, period, recorded)` | Leaves the key with no value over the period. |
-| `write_all(changes, recorded)` | Makes a list of `Change { key, value, period }` in order, all or none. A `value` of none withdraws. |
-
-A write is late if it's recorded before `latest_recorded`, the moment of the latest write that was made to any key, or at or before `latest_closed` (see below). It then fails with `LateWrite { recorded, latest, is_closed }` and changes nothing. `latest` is the later of those two moments. `is_closed` says whether it's the closed one, as it is if they're equal. A write at the same moment as the latest one is accepted unless that moment is closed, and wins over those before it.
-
-A refused write doesn't hand its value back. If the value can't be copied, first check that your moment is at or after `latest_recorded`, and after `latest_closed`. One that's none is never in the way.
-
-**Take recording and closing moments from a clock, or check them against one.** The map takes them on trust, however far ahead, and neither can be undone, even by taking the write back. One mistyped year, such as 2072 for 2027, blocks every write to every key until then.
-
-## Taking back a slip
-A clerk types 52000 for 5200, which covers Ann's later raise and her unpaid leave. Taking it back uncovers them, and hands the write back to be fixed.
-
-```stet
-var salaries = BitemporalMap<Text, Int, Int, Int>.new()
-salaries.set("Ann", 5000, Period.starting(1), recorded: 10)
-salaries.set("Ann", 6000, Period.starting(6), recorded: 20)
-salaries.withdraw("Ann", Period.between(8, 9), recorded: 30)
-salaries.set("Ann", 52000, Period.starting(2), recorded: 40)  // The slip.
-
-slip = salaries.take_back("Ann")
-Console.print("took back {slip.value else 0} {slip.period}")
-salaries.set("Ann", 5200, Period.between(slip.period.start, 6), slip.recorded)
-for segment in salaries.timeline("Ann") {
-  Console.print("{segment.value} {segment.period}, recorded at {segment.recorded}")
-}
-```
-```text
-took back 52000 from 2 on
-5000 from 1 until 2, recorded at 10
-5200 from 2 until 6, recorded at 40
-6000 from 6 until 8, recorded at 20
-6000 from 9 on, recorded at 20
-```
-
-`take_back(key)` removes the key's last write, and returns it as a `Write { value, period, recorded }`. The value is handed over and never copied, and is none for a withdrawal. Every query then answers as if that write had never been made, so it's in no audit trail or report.
-- Each change in a batch is a write of its own. A second call takes back the key's write before that one.
-- A key with no writes left is no longer in `keys`, and can be written again.
-- `latest_recorded` and `latest_closed` stay as they were.
-
-**The last write may be someone else's.** The map doesn't know who wrote what. If a second clerk sets Ann to 6000 from 9 on, also at 40, before the slip is taken back, then `take_back("Ann")` removes the 6000 and leaves the 52000. So look first. The write that would go is the last of `writes(key)`, and asking changes nothing.
-
-```stet
-if salaries.writes("Ann").last() is some(last) {
-  Console.print("{last.value else 0} {last.period}, recorded at {last.recorded}")
-}
-```
-```text
-6000 from 9 on, recorded at 40
-```
-
-If that isn't your slip, mend yours with a new write. If it is, let nobody else change that key between looking and taking it back.
-
-**Only a write that's recorded at `latest_recorded` can be taken back, and only until that moment is closed.** What an earlier or a closed moment knew is final, so once any key has had a write at a later moment, mend a slip with a new write. A call that takes nothing back changes nothing, and fails with a `CantTakeBack`:
-
-| Case | How it prints |
-|-|-|
-| `:no_writes` | the key has no write to take back |
-| `:too_late(late)`, with the `LateWrite` that a new write at that moment would get | a write recorded at 20 can't be taken back, since one was recorded at 30 |
-| The same, if `late.is_closed` | a write recorded at 30 can't be taken back, since the map is closed through 35 |
-
-## Making a report repeatable
-What a moment knew can change until you close it, or record a later one. So close the moment first, run the report as known at it, and keep that moment with the report.
-
-```stet
-bookmark = 35
-salaries.close_through(bookmark)
-payroll = salaries.snapshot(at: 4, known_at: bookmark)  // This will always give the same answer.
-```
-
-| Call | What it does |
-|-|-|
-| `close_through(moment)` | From now on, refuses every write, withdrawal or batch that's recorded at or before the moment, even an empty batch. It always succeeds, for any moment. Closing the same or an earlier moment again changes nothing. |
-| `latest_closed` | The latest closed moment, or none until the first closing. |
-
-Closing is no write. It changes no answer, and leaves `latest_recorded` as it was. A correction can still be about any time, so long as it's recorded after the closed moment.
-
-Don't read the bookmark from the map. `latest_closed` moves whenever anything closes a later moment, and more can be written at `latest_recorded`. Both also start as none, and a `known_at` of none sees every later write.
-
-## Asking
-Every query sees the writes that were recorded at or before `known_at`. Leave that out, or pass none, to see them all.
-
-| Call | What it returns |
-|-|-|
-| `get(key, at, known_at)` | The value at that time, or none. |
-| `timeline(key, known_at)` | A `Segment { value, period, recorded }` for each stretch that has a value, in order of time. Equal values from different writes aren't merged. |
-| `corrections(key, at, known_at)` | Each `Write { value, period, recorded }` that covers the time, oldest first, withdrawals included. The last gives the answer. |
-| `writes(key, known_at)` | Every write to the key, oldest first. |
-| `snapshot(at, known_at)` | Each `(key, value)` that held at that time, in order of key. |
-| `keys(known_at)` | Each key that has been written, in order, even if it was withdrawn. |
-
-## Reporting what changed
-A pay run closes its moment, and asks what has been learned since the last run that was paid, about the months that are already paid.
-
-```stet
 fn run_back_pay<E>(
-  edit salaries: BitemporalMap<Text, Int, Int, Int>,
+  edit salaries: Salaries,
   edit last_paid: Int?,  // The moment of the last run that was paid. It starts as none.
   now: Int,
   paid_months: Period<Int>,
@@ -149,64 +57,142 @@ fn run_back_pay<E>(
   last_paid = now  // This comes last, so that a run that wasn't paid can be tried again.
 }
 ```
-If a run at 15 was paid, when Ann had 5000, and her raise was recorded at 20, then a run at 25 with months 1 to 4 paid prints `Ann is owed 500 a month from 3 until 5`. If paying fails, a second try at 25 prints the same. Once it's paid, no run lists that change again, and one at an earlier moment fails with `BackwardReport`.
+```text
+Ann is owed 5000 a month from 1 until 5
+Paid.
+Ann is owed 500 a month from 3 until 5
+Paid.
+Month 4 was 5000.
+Month 4 is now 5500.
+```
 
-**Keep `last_paid` yourself, and save it together with the payments.** `latest_closed` can't stand in for either of a run's moments, since a run that wasn't paid moves it too, and so does anything else that closes the map. A month that's paid for the first time has to be paid as known at its run's `now`, or the next run's back pay would be off.
+A run first closes its moment, which makes what was known then final. It then asks what has been learned since the last run that was paid. If paying fails, a second try at that moment lists the same. Once it's paid, no run lists those changes again, and a run at an earlier moment fails with `BackwardReport`.
+
+demo/main.stet is a longer example, with real dates. Build it here with `stet build demo/main.stet -o tmp/demo`.
+
+## Warnings
+- **Take recording and closing moments from a clock, or check them against one.** The map takes them on trust, however far ahead, and neither can be undone, even by taking the write back. One mistyped year, such as 2072 for 2027, blocks every write to every key until then.
+- **Close a moment before you report on it.** Until it's closed or a later one is recorded, a write can still be made or taken back at that moment. The answer would then change, and the next report, which starts from that moment, would miss the change.
+- **Keep a report's moment yourself, and save `last_paid` together with the payments.** Don't read either from the map. `latest_closed` moves whenever anything closes a later moment, even a run that wasn't paid, and more can be written at `latest_recorded`. Both also start as none.
+- **Pay a month for the first time as known at its run's `now`.** Otherwise the next run's back pay will be off.
+- **None means something different at each end of a report.** A `since` of none means that nothing was known yet. A `known_at` of none sees every write so far, so it never gives a repeatable answer.
+- **The write that you take back may be someone else's.** The map doesn't know who wrote what, so [look first](#taking-back-a-slip).
+- **A refused write doesn't hand its value back.** If the value can't be copied, first check that your moment is at or after `latest_recorded`, and after `latest_closed`. One that's none is never in the way.
+- **A program that says `must not panic` can't use this package.** [What's checked at run time](#whats-checked-at-run-time) says why.
+
+## The calls
+Values can be of any type that owns its data, and queries lend them without copying. Keys, times and moments can be of any ordered type that could be a Map's key, such as Int, Text, Date, Moment or a tuple. That leaves out floats, since NaN has no place in an order.
+
+### Writing and closing
+| Call | What it does |
+|-|-|
+| `Period.between(start, end)` | It includes `start` and not `end`, and fails with `EmptyPeriod` unless `start < end`. |
+| `Period.starting(start)` | It has no end. |
+| `set(key, value, period, recorded)` | It gives the key a value over the period. |
+| `withdraw(key, period, recorded)` | It leaves the key with no value over the period. |
+| `write_all(changes, recorded)` | It makes a list of `Change { key, value, period }` in order, all or none. A `value` of none withdraws. |
+| `close_through(moment)` | It makes what was known at that moment, or earlier, final. It always succeeds and changes no answer. Closing the same or an earlier moment again does nothing. |
+| `latest_recorded` | This is the moment of the latest write that was made to any key, or none. Closing doesn't move it. |
+| `latest_closed` | This is the latest closed moment, or none. |
+
+A write or a batch is *late* if it's recorded before `latest_recorded`, or at or before `latest_closed`. It then changes nothing, and fails with `LateWrite { recorded, latest, is_closed }`. `latest` is the later of those two moments, and `is_closed` says whether it's the closed one, as it is if they're equal.
+
+Any other write is accepted, whatever time it's about. Of two writes at one moment, the second wins.
+
+### Asking
+Every query sees the writes that were recorded at or before `known_at`. Leave that out, or pass none, to see them all.
 
 | Call | What it returns |
 |-|-|
-| `revisions(since, known_at, within)` | A `Revision { key, period, before, after }` for each stretch of time over which a different write gives a key's answer at `known_at` than at `since`. They're in order of key and then of time, and never overlap. |
-| `revisions_of(key, since, known_at, within)` | Just that key's entries. |
+| `get(key, at, known_at)` | The value at that time, or none. |
+| `timeline(key, known_at)` | A `Segment { value, period, recorded }` for each stretch that has a value, in order of time. Equal values from different writes aren't merged. |
+| `corrections(key, at, known_at)` | The audit trail, which is each `Write { value, period, recorded }` that covers the time, oldest first, withdrawals included. The last gives the answer. |
+| `writes(key, known_at)` | Every write to the key, oldest first. |
+| `snapshot(at, known_at)` | Each `(key, value)` that held at that time, in order of key. |
+| `keys(known_at)` | Each key that has been written, in order, even if it was withdrawn. |
 
-**None means something different at each end.**
-- A `since` of none means that nothing was known yet, so the first run sees everything. That's unlike the other queries, so `since` can't be left out.
-- A `known_at` of none, or one that's left out, sees every write so far, as usual.
+### Reporting what changed
+`revisions(since, known_at, within)` returns a `Revision { key, period, before, after }` for each stretch of time over which a different write gives a key's answer at `known_at` than at `since`. The entries are in order of key and then of time, and never overlap. `revisions_of(key, since, known_at, within)` returns just one key's. Only `since` can't be left out.
 
-`before` and `after` are each a `Side { value, recorded }`, with the value, which is lent, and the moment of the write that gave it. After a withdrawal, `value` is none. Where no known write covers the time, both are none.
+`before` and `after` are each a `Side { value, recorded }`, with a value and the moment of the write that gave it. After a withdrawal, `value` is none. Where no known write covers the time, both are none.
 
-- A stretch with no value on both sides is left out, and a write that's wholly overwritten by `known_at` doesn't show.
+- A stretch with no value on either side is left out, and a write that's wholly overwritten by `known_at` doesn't show.
 - Values are never compared, so one that's written again is listed, though both sides are equal.
 - An entry ends only where a different write, or none, takes over on either side. The last may be open-ended.
-- If you give a period as `within`, entries are cut to it, and those outside it are left out.
+- If you give a period as `within`, entries are cut to it, and those outside it are left out. So a report from none is also the quick way to read part of a long timeline.
 - Equal moments give an empty report, and so does a key that was never written. If `since` is after `known_at`, the call fails with `BackwardReport { since, known_at }`.
 
-Neither moment has to be closed. But a report never changes once its `known_at` is closed, or is before `latest_recorded`. Until then a write can be made or taken back at that moment, and the next report, which starts from it, would miss that.
+### Taking back a slip
+`take_back(key)` removes the key's last write, and hands it over as a `Write` without copying its value. Every query then answers as if that write had never been made. Here a clerk types 52000 for 5200, which hides Ann's later raise.
+
+```stet
+import scope/bitemporal { BitemporalMap, Period }
+
+fn main() {
+  var salaries = BitemporalMap<Text, Int, Int, Int>.new()
+  salaries.set("Ann", 5000, Period.starting(1), recorded: 10)
+  salaries.set("Ann", 6000, Period.starting(6), recorded: 20)
+  salaries.set("Ann", 52000, Period.starting(2), recorded: 40)  // This is the slip.
+
+  // Look first, because another clerk may have written to Ann after it.
+  if salaries.writes("Ann").last() is some(last) and last.value == 52000 {
+    slip = salaries.take_back("Ann")
+    salaries.set("Ann", 5200, Period.between(slip.period.start, 6), slip.recorded)
+  }
+
+  for segment in salaries.timeline("Ann") {
+    Console.print("{segment.value} {segment.period}, recorded at {segment.recorded}")
+  }
+}
+```
+```text
+5000 from 1 until 2, recorded at 10
+5200 from 2 until 6, recorded at 40
+6000 from 6 on, recorded at 20
+```
+
+The write that would go is the last of `writes(key)`. If that isn't your slip, mend yours with a new write. If it is, let nobody else change that key between looking and taking it back.
+
+**Only a write that's recorded at `latest_recorded` can be taken back, and only until that moment is closed.** After that, mend a slip with a new write. A refused call changes nothing, and fails with a `CantTakeBack`. That's `:no_writes` if the key has none, and otherwise `:too_late(late)`, with the `LateWrite` that a new write at that moment would get.
+
+- Each change in a batch is a write of its own. A second call takes back the key's write before that one.
+- A key with no writes left is no longer in `keys`, and can be written again.
+- `latest_recorded` and `latest_closed` stay as they were, even if the map is left empty.
 
 ## Costs
-After finding its key, a lookup takes O(log² n) for a key with n writes, however their periods overlap. An audit trail takes that for each entry, a timeline takes O(n), and `writes` takes O(log n). `snapshot` and `keys` make a lookup for every key that the map has. A write takes O(log n) amortized, since every 8th one adds to the key's index. Closing takes O(1), and keeps just one moment. Nothing is discarded unless it's taken back. Each value is stored once, and the index takes up to O(n log n).
+Here n is the number of writes to the key. A call that names a key first searches for it, and then goes through no other key's writes.
 
-A report takes O(log² n) for each write between its two moments, and for each old stretch that those replace. Other writes and keys add only the searches that find those writes and their keys, and `revisions_of` goes through no other key's writes. For this, a key's first write at each moment also keeps a number and a second copy of that moment, which is 16 bytes with Int moments, and each key is kept twice.
+| Call | Its time |
+|-|-|
+| A write | O(log n), amortized |
+| `close_through` | O(1) |
+| `get` | O(log² n), however the periods overlap |
+| `corrections` | O(log² n) for each entry |
+| `timeline` | O(n) |
+| `writes` | O(log n) |
+| `snapshot`, `keys` | A lookup for every key that the map has |
+| A report | O(log² n) for each write between its moments, and for each old stretch that those replace. Other writes and keys add only searches. |
+| A report `within` a period | The same, but only for the writes and old stretches in the period. Together, a key's other writes add O(log² n) if `since` is none, and at most O(log³ n) otherwise. `revisions` pays that for each key that was written between its moments, and may search every key to find them. |
+| `take_back` | O(1), apart from freeing what its write added to the key's index. Later queries spend nothing on that write, or on a key that has none left. |
 
-With a period as `within`, only the writes that overlap it count, and the old stretches inside it. So a report from none is also the quick way to read part of a long timeline. Together, a key's writes outside the period add only searches, which take O(log² n) if `since` is none, and at most O(log³ n) otherwise. `revisions` makes those searches for each key that was written between its moments, and may search every key to find them.
+**The amortized bound doesn't cover taking a write back and making it again, over and over.** Each such slip can cost up to O(n), depending on how the key's periods lie. It costs most when the write's number is a power of 8. On one machine, a key's 2,097,152nd write cost 70 ms with scattered periods, and 0.2 ms with equal ones.
 
-`take_back` finds its key, and goes through no other key's writes. It takes O(1), apart from freeing what its write added to the key's index. Later queries spend nothing on that write, or on a key that has none left. The write that takes its place adds to the index again, so the amortized cost above doesn't cover doing that over and over.
+**Storage grows with every write,** since nothing is discarded unless it's taken back. Each value is stored once, each key twice, and a key's index takes up to O(n log n). A key's first write at each moment also keeps a number and a copy of that moment, which is 16 bytes with Int moments. Closing keeps just one moment. A map can have up to 2^48 keys.
 
-**What a slip can cost grows with the key's writes, and depends on how their periods lie.** It's most when the write's number is a power of 8, since that write merges the index of all the key's writes, which takes up to O(n). On one machine, each such slip cost:
-
-| The slip is the key's | Every write has the same period | Readings in order | Scattered readings |
-|-|-|-|-|
-| 4,096th write | 0.003 ms | 0.1 ms | 0.2 ms |
-| 262,144th | 0.04 ms | 5 ms | 10 ms |
-| 2,097,152nd | 0.2 ms | 60 ms | 70 ms |
-
-test/large.stet times a million writes. On one machine, a write took 0.2 to 0.5 µs. A random lookup took 0.9 µs with the writes spread over 10,000 keys, and 4 to 11 µs with all of them on one key. A report of one revision took 1 to 3 µs, among a million readings or a million keys, and one with a million entries took 0.2 to 3 s. Taking back a write took under 0.4 µs, or 2 to 3 µs when it removed one of a million keys. Memory peaked at 430 MB. In test/narrow.stet, a report of one hour, among two years of readings by the minute, took under 5 µs.
+For a sense of scale, test/large.stet times maps of a million writes. On that machine a write took under 0.5 µs, a lookup 1 to 11 µs, a small report or `take_back` up to 3 µs, and a report with a million entries up to 3 s. Memory peaked at 430 MB.
 
 ## What's proved
-- `get` returns the value of the last known write that covers the time.
+Stet proves these of each call, for every input.
+- `get` returns the value of the last known write that covers the time. It makes at most 49 searches of its key's index for a key with a million writes, and 7 more each time those grow eightfold.
 - A write or a batch is refused exactly when it's late. It then changes nothing, and its `LateWrite` says which moment was in its way, and whether that's closed. Otherwise each change is added to its key's writes, and every earlier write is kept.
-- `take_back` is refused exactly when the key has no write, or its last write's moment is closed or before `latest_recorded`. It then changes nothing, and its failure gives the right reason and moments.
-- Otherwise `take_back` returns the key's last write, and removes just that one. Every other write is kept, in its order, and `latest_recorded` and `latest_closed` stay as they were.
 - `latest_closed` starts as none, and is then the latest moment that has been closed. No write changes it. Closing leaves every key's writes and `latest_recorded` as they were.
-- A timeline is in order, has no overlaps, and shows at every time just what `get` answers. One write gives the answer all through a segment. The segment has that write's `recorded`, and ends only where that write stops giving the answer.
-- `corrections` returns exactly the known writes that cover the time, and `writes` all the known ones, in the order written.
-- `snapshot` has exactly the keys and values that `get` would give, and `keys` exactly those with a known write. Both are in order.
-- A report lists every change within the keys and period asked about, and nothing else. A change is a time at which different writes give the answers at the report's two moments, and at least one of them has a value.
-- All through a report's entry, `before` and `after` are what lookups find at those two moments. Entries are in order and don't overlap. One ends only where another write, or none, takes over on either side, or the period asked about ends.
-- A report is refused exactly when its first moment is after its second, and its `BackwardReport` has both.
-- `get` makes few searches of its key's index: at most 49 for a key with a million writes, and 7 more each time those grow eightfold. That it does no other slow work is only tested.
+- A timeline shows just what `get` answers, in order and without overlaps. Each segment is one whole stretch over which one write gives the answer, and has that write's moment.
+- `corrections`, `writes`, `snapshot` and `keys` return exactly the items that their table describes, in the order that it gives.
+- A report lists every change within the keys and period asked about, and nothing else. Its entries are ordered, split and cut as described above, and their sides are what lookups find at its two moments. It's refused exactly when it would run backward, and the failure has both moments.
+- `take_back` is refused exactly when the key has no write, or its last write's moment is closed or before `latest_recorded`. It then changes nothing, and gives the right reason and moments. Otherwise it returns that write, and removes just that one. It never moves `latest_recorded` or `latest_closed`.
 - Every write, closing, query and `take_back` ends, and no closing, query or `take_back` panics.
 
-These laws are proved too, in proved.stet. The first four cover every query, including reports.
+These laws span several calls, and are proved in proved.stet. The first four cover every query, including reports.
 - Making a write or a batch, or taking a write back, never changes what was known before that write's moment.
 - Once a moment is closed, or is before `latest_recorded`, no series of calls changes what was known at it, or earlier.
 - Closing changes no answer, with or without a `known_at`.
@@ -214,17 +200,17 @@ These laws are proved too, in proved.stet. The first four cover every query, inc
 - A `set` or a `withdraw` that was accepted can always be taken back at once, and another write is then accepted at the same moment.
 - A write or a batch changes no answer of `get` outside its own keys and periods.
 
-**Where the proofs stop.** Both lists are proved with Int for all four types. The first is also proved with Text keys, Int values and Date times, since the demo makes every call. test/proved_types.py fails if any call loses its proof for those types. To prove a rule for your own types, write a claim that relies on it, and Stet will prove both. The proofs assume the claims of Stet's own libraries, and don't cover running out of memory.
+**The proofs cover only some types.** Both lists are proved with Int for all four. The first is also proved with Text keys, Int values and Dates, and test/proved_types.py fails if a call loses that proof. To prove a rule for your own types, write a claim that relies on it, and Stet will prove both. The proofs assume the claims of Stet's own libraries, and don't cover running out of memory.
 
 ## What's only tested
-- **Other types.** Every query is compared with a plain list of writes, after single writes, batches, closings and taking back. That's done with numbers, with text, dates and moments, and with tuples and lists.
-- **How the costs grow.** No call's running time is proved. The proof about `get` counts its searches and none of its other work, so a `get` that scanned every write could still pass it. test/costs.py counts all the work of closing, of taking back and of every kind of write and query, and the memory that writes take, at two sizes with Text keys and times. It fails if one grows faster than Costs says, if a lookup, a small report or `take_back` goes through other keys, if writes outside a report's period add more than searches, or if what was taken back slows a later report, `snapshot` or `keys`. test/large.stet also checks that 10,000 small reports on a million writes take under 10 seconds, and test/narrow.stet that 1,000 reports within short periods take under one.
-- **The pay runs, here and in the demo.** Among generated writes, closings and failed tries, what's paid adds up to what's due, and every try of a run lists the same.
-- **How a period or a failure prints.**
+- **Other types are only tested.** Every query is compared with a plain list of writes, after single writes, batches, closings and taking back. That's done with numbers, with text, dates and moments, and with tuples and lists.
+- **No call's running time is proved.** The proof about `get` counts only its searches, so a `get` that also scanned every write could pass it. test/costs.py counts all the work of every kind of call, and the memory of writes, at two sizes, and fails if one grows faster than its bound. test/large.stet checks that 10,000 small reports on a million writes take under 10 seconds, and test/narrow.stet that 1,000 reports within short periods take under one.
+- **The pay runs, here and in the demo, are only tested.** Among generated writes, closings and failed tries, what's paid adds up to what's due, and every try of a run lists the same. test/readme.py runs this page's examples as they're shown.
+- **How a period or a failure prints is only tested.**
 
 ## What's checked at run time
-`stet add` reports 2 calls of `panic` and 14 unproved guards. No input should reach any of them:
-- The guards check five positions that come out of an index, six that are used to add or take back a write, that a segment or a report's entry isn't empty, and that a report has no more stretches than its writes could make. For the types above, they're proved never to fail. They stay in the code because Stet only removes a guard whose proof is short.
+`stet add` reports 2 calls of `panic` and 14 unproved guards. No input should reach any of them.
+- The guards check positions in the map's own lists, that a segment or a report's entry isn't empty, and that a report has no more stretches than its writes could make. For the types above, they're proved never to fail, but Stet only removes a guard whose proof is short.
 - Both calls of `panic` are in Stet's SortedMap, which holds the keys. One is a check of its own, and the other is its limit of 2^48 keys. That's why a write isn't proved free of panics, though adding it to its key's history is.
 
 So a program that says `must terminate` or `must only panic explicitly` can use this package, and one that says `must not panic` is refused. Because of the guards, that's so even for a module that only calls `get`, `timeline`, `corrections`, `snapshot`, `take_back` or a report.

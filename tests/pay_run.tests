@@ -1,11 +1,11 @@
 // README.md's pay run, which people will copy.
 
-import bitemporal { BackwardReport, BitemporalMap, Period, Revision }
+import bitemporal { BackwardReport, Period, Revision }
 import system { FakeStdout }
 import ./helpers { Salaries }
 
 fn run_back_pay<E>(
-  edit salaries: BitemporalMap<Text, Int, Int, Int>,
+  edit salaries: Salaries,
   edit last_paid: Int?,  // The moment of the last run that was paid. It starts as none.
   now: Int,
   paid_months: Period<Int>,
@@ -26,9 +26,8 @@ const readme: [u8] = embed "../README.md"
 const this_file: [u8] = embed "pay_run.tests"
 
 test "the pay run that's tested here is README.md's, word for word" {
-  section = readme.cut_bytes("## Reporting what changed").1 else panic("the section is there")
-  example = section.cut_bytes("```stet\n").1 else panic("the section has an example")
-  expect this_file.contains(example.cut_bytes("```").0)
+  start = readme.find_bytes("fn run_back_pay<E>(") else panic("README.md has the pay run")
+  expect this_file.contains(readme[start..].cut_bytes("```").0)
 }
 
 type Office { salaries: Salaries, last_paid: Int? = none }
