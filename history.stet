@@ -266,7 +266,7 @@ pub fn History.corrections(
 // The claims are written in terms of these definitions, which are never compiled.
 
 // Whether `winner` is the last position in `first..end` whose write covers the time.
-pub spec fn is_winner<Value: Owned, Time: Key + Ordered + Copy + Owned, Known: Key + Ordered + Copy + Owned>(
+spec fn is_winner<Value: Owned, Time: Key + Ordered + Copy + Owned, Known: Key + Ordered + Copy + Owned>(
   winner: Int?,
   writes: [Write<Value, Time, Known>],
   first: Int,

@@ -3,7 +3,7 @@
 
 part proofs/report
 
-import ./history { History, is_reign, is_winner, sums_up }
+import ./history { History, is_reign, sums_up }
 import ./period as periods { Period, is_asked, is_between }
 import ./span as spans { Span }
 import ./steps { Reign, Step }

@@ -2,7 +2,7 @@
 
 part proofs/timeline
 
-import ./history { History, is_winner }
+import ./history { History }
 import ./period as periods { Period }
 import ./steps
 import ./write { Write, scan, source }
@@ -35,8 +35,6 @@ pub fn segments_of<Value: Owned, Time: Key + Ordered + Copy + Owned, Known: Key 
   // The index and a scan choose the same write.
   prove every time: Time {
     steps.winner_of(flat, time) == source(history.writes, time, known_at)
-  } by {
-    winner_is_source(steps.winner_of(flat, time), history.writes, count, time, known_at)
   }
 
   // Nothing has a value before the first step.
@@ -48,6 +46,7 @@ pub fn segments_of<Value: Owned, Time: Key + Ordered + Copy + Owned, Known: Key 
 
   var segments = List<Segment<Value, Time, Known>>()
   for at, step in flat {
+    // The segments so far are right, don't overlap, and end by this step.
     invariant are_apart(segments)
     invariant every segment in segments { is_stretch(segment, history.writes, known_at) }
     invariant every segment in segments {

@@ -55,11 +55,6 @@ proof fn reign_is_old_source<Value: Owned, Time: Key + Ordered + Copy + Owned, K
   claim every time: Time {
     if is_between(time, start, reign.end) { old_source(writes, time, since) == reign.winner }
   }
-
-  prove every time: Time {
-    is_winner(reign.winner, writes, 0, span.first, time)
-      == (old_source(writes, time, since) == reign.winner)
-  }
 }
 
 // How many of the writes' starts and ends come after a time.

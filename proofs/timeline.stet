@@ -2,19 +2,6 @@
 
 part of timeline
 
-proof fn winner_is_source<Value: Owned, Time: Key + Ordered + Copy + Owned, Known: Key + Ordered + Copy + Owned>(
-  winner: Int?,
-  writes: [Write<Value, Time, Known>],
-  count: Int,
-  at: Time,
-  known_at: Known?,
-) {
-  require is_winner(winner, writes, 0, count, at)
-  require every position, write in writes { write.is_known(known_at) == (position < count) }
-
-  claim winner == source(writes, at, known_at)
-}
-
 proof fn stretches_show_answers<Value: Owned, Time: Key + Ordered + Copy + Owned, Known: Key + Ordered + Copy + Owned>(
   segments: [Segment<Value, Time, Known>],
   writes: [Write<Value, Time, Known>],
