@@ -16,7 +16,6 @@
 
 ## Other rules
 - Only a period's end can be open. "Since always" takes the earliest time that the user's type has.
-- The two timelines are never compared, so a write can be about a time that's still to come.
 - A withdrawal is kept as a write even where there was no value, so it shows in `corrections`, `writes` and `keys`.
 - If the values are optional, setting the value none isn't a withdrawal.
 - An empty batch records nothing, and doesn't move `latest_recorded`. It's still refused if it's late.

@@ -97,7 +97,7 @@ Values can be of any type that owns its data, and queries lend them without copy
 
 A write or a batch is *late* if it's recorded before `latest_recorded`, or at or before `latest_closed`. It then changes nothing, and fails with `LateWrite { recorded, latest, is_closed }`. `latest` is the later of those two moments, and `is_closed` says whether it's the closed one, as it is if they're equal.
 
-Any other write is accepted, whatever time it's about. Of two writes at one moment, the second wins.
+Any other write is accepted. The two timelines are never compared, so it can be about a time in the past or one that's still to come. Of two writes at one moment, the second wins.
 
 ### Asking
 Every query sees the writes that were recorded at or before `known_at`. Leave that out, or pass none, to see them all.
@@ -112,7 +112,7 @@ Every query sees the writes that were recorded at or before `known_at`. Leave th
 | `keys(known_at)` | Each key that has been written, in order, even if it was withdrawn. |
 
 ### Reporting what changed
-`revisions(since, known_at, within)` returns a `Revision { key, period, before, after }` for each stretch of time over which a different write gives a key's answer at `known_at` than at `since`. The entries are in order of key and then of time, and never overlap. `revisions_of(key, since, known_at, within)` returns just one key's. Only `since` can't be left out.
+`revisions(since, known_at, within)` returns a `Revision { key, period, before, after }` for each stretch of time over which a different write gives a key's answer at `known_at` than at `since`. The entries are in order of key and then of time, and never overlap. `revisions_of(key, since, known_at, within)` returns just one key's. You can leave out `known_at` and `within`, and neither moment has to be closed.
 
 `before` and `after` are each a `Side { value, recorded }`, with a value and the moment of the write that gave it. After a withdrawal, `value` is none. Where no known write covers the time, both are none.
 
@@ -123,7 +123,7 @@ Every query sees the writes that were recorded at or before `known_at`. Leave th
 - Equal moments give an empty report, and so does a key that was never written. If `since` is after `known_at`, the call fails with `BackwardReport { since, known_at }`.
 
 ### Taking back a slip
-`take_back(key)` removes the key's last write, and hands it over as a `Write` without copying its value. Every query then answers as if that write had never been made. Here a clerk types 52000 for 5200, which hides Ann's later raise.
+`take_back(key)` removes the key's last write, and hands it over as a `Write` without copying its value, which is none for a withdrawal. Every query then answers as if that write had never been made. Here a clerk types 52000 for 5200, which hides Ann's later raise.
 
 ```stet
 import scope/bitemporal { BitemporalMap, Period }
