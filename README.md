@@ -75,7 +75,7 @@ demo/main.stet is a longer example, with real dates. Build it here with `stet bu
 - **Close a moment before you report on it.** Until it's closed or a later one is recorded, a write can still be made or taken back at that moment. The answer would then change, and the next report, which starts from that moment, would miss the change.
 - **Keep a report's moment yourself, and save `last_paid` together with the payments.** Don't read either from the map. `latest_closed` moves whenever anything closes a later moment, even a run that wasn't paid, and more can be written at `latest_recorded`. Both also start as none.
 - **Pay a month for the first time as known at its run's `now`.** Otherwise the next run's back pay will be off.
-- **None means something different at each end of a report.** A `since` of none means that nothing was known yet. A `known_at` of none sees every write so far, so it never gives a repeatable answer.
+- **None means something different at each end of a report.** A `since` of none means that nothing was known yet. A `known_at` of none sees every write so far, so its answer can change with any later write.
 - **The write that you take back may be someone else's.** The map doesn't know who wrote what, so [look first](#taking-back-a-slip).
 - **A refused write doesn't hand its value back.** If the value can't be copied, first check that your moment is at or after `latest_recorded`, and after `latest_closed`. One that's none is never in the way.
 - **A program that says `must not panic` can't use this package.** [What's checked at run time](#whats-checked-at-run-time) says why.
